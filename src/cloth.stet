@@ -32,7 +32,7 @@ pub fn Hole.is_on_cloth(self) -> Bool { 0 <= @column < columns and 0 <= @row < r
 pub data Span { start: Hole, is_upright: Bool }
 
 pub fn Hole.span(self, direction: Direction) -> Span {
-  claim result.joins(self, @next(direction))
+  claim result.leads(@column, @row, direction)
 
   match direction {
     :right => Span { start: self, is_upright: false }
@@ -42,16 +42,15 @@ pub fn Hole.span(self, direction: Direction) -> Span {
   }
 }
 
-spec fn Span.runs(self, from: Hole, to: Hole) -> Bool {
-  @start == from
-    and if @is_upright {
-      to.column == from.column and to.row == from.row + 1
-    } else {
-      to.column == from.column + 1 and to.row == from.row
-    }
+// Whether this is the span that leads in `direction` from the hole at `column` and `row`.
+pub spec fn Span.leads(self, column: Int, row: Int, direction: Direction) -> Bool {
+  match direction {
+    :right => not @is_upright and @start.column == column and @start.row == row
+    :left => not @is_upright and @start.column + 1 == column and @start.row == row
+    :down => @is_upright and @start.column == column and @start.row == row
+    :up => @is_upright and @start.column == column and @start.row + 1 == row
+  }
 }
-
-pub spec fn Span.joins(self, a: Hole, b: Hole) -> Bool { @runs(a, b) or @runs(b, a) }
 
 // The thread that shows in each span. Nothing is kept of what lies underneath, or of the order.
 pub type Cloth = Map<Span, Thread>

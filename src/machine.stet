@@ -1,5 +1,7 @@
 // The embroidery machine, which sews a route with a bar of needles. The player and the program both
 // use it, so they have the same rules and prices.
+part machine_rules
+
 import ./bar { Bar, Needle }
 import ./cloth { Cloth, Direction, Hole, Span, Thread }
 
@@ -34,23 +36,45 @@ pub table Refusal | message: Str {
 // How far the bar has moved from where it started.
 pub data Shift { dx: Int = 0, dy: Int = 0 }
 
+fn Shift.moved(self, direction: Direction) -> Shift {
+  Shift { dx: @dx + direction.dx, dy: @dy + direction.dy }
+}
+
+fn Shift.hole_of(self, needle: Needle, setup: Bar) -> Hole {
+  Hole { column: needle.column + @dx, row: setup.row + @dy }
+}
+
+pub type Paused = [Bool; bar.max_needles]
+
 pub type Machine {
   pub readonly bar: Bar,
   pub readonly route: List<Step> = [],
   pub readonly shift: Shift = Shift {},
-  pub readonly paused: [Bool; bar.max_needles] = [false; bar.max_needles],
+  pub readonly paused: Paused = [false; bar.max_needles],
   pub readonly is_lifted: Bool = false,
   pub readonly sewn: Cloth = Cloth(),
 }
+  claim is_legal(@bar, @route) and stays_on_cloth(@bar, @route)
+  claim @shift.dx == moved_right(@route) and @shift.dy == moved_down(@route)
+  claim every index in 0..bar.max_needles { @paused[index] == is_paused_after(@route, index) }
+  claim @is_lifted == is_lifted_after(@route)
+
+  // The cloth shows the latest stitch in each span, and nothing else.
+  claim every span: Span { @sewn.get(span) == latest_thread(@bar, @route, span) }
 
 pub fn Machine.new(take bar: Bar) -> Machine { Machine { bar } }
 
 // Returns the hole that this needle is over.
-pub fn Machine.hole_of(self, needle: Needle) -> Hole {
-  Hole { column: needle.column + @shift.dx, row: @bar.row + @shift.dy }
-}
+pub fn Machine.hole_of(self, needle: Needle) -> Hole { @shift.hole_of(needle, @bar) }
 
-pub fn Machine.cost(self) -> Int { @route.sum(step => price(step)) }
+pub fn Machine.cost(self) -> Int {
+  claim result
+    == @route.count(step => step is :stitch(_))
+      + 2 * @route.count(step => step is :pause(_))
+      + 4 * @route.count(step => step is :cut)
+
+  @route.sum(step => price(step))
+}
 
 fn Machine.has_room(self, direction: Direction) -> Bool {
   @bar.needles.all(needle => @hole_of(needle).next(direction).is_on_cloth())
@@ -69,14 +93,15 @@ fn Machine.refusal(self, step: Step) -> Refusal? {
 }
 
 pub fn Machine.apply(edit self, step: Step) {
+  claim succeeds == allows(old @bar, old @route, step)
+  claim if succeeds { @bar == old @bar and @route == old @route + [step] }
+  claim if fails { identical(self, old self) }
+
   if @refusal(step) is some(reason) { fail reason }
 
   match step {
     :stitch(direction) => {
-      for index, needle in @bar.needles {
-        if not @paused[index] { @sewn[@hole_of(needle).span(direction)] = needle.thread }
-      }
-
+      stitch_all(edit @sewn, @bar, @shift, @paused, direction)
       @shift = @shift.moved(direction)
     }
     :travel(direction) => @shift = @shift.moved(direction)
@@ -89,20 +114,54 @@ pub fn Machine.apply(edit self, step: Step) {
   @route.push(step)
 }
 
-fn Shift.moved(self, direction: Direction) -> Shift {
-  Shift { dx: @dx + direction.dx, dy: @dy + direction.dy }
+// Makes one stitch with each needle that isn't paused.
+fn stitch_all(edit sewn: Cloth, setup: Bar, shift: Shift, paused: Paused, direction: Direction) {
+  claim every span: Span {
+    if needle_over(span, setup, shift.dx, shift.dy, direction) is some(index)
+        and not paused[index] {
+      sewn.get(span) == setup.needles[index].thread
+    } else {
+      sewn.get(span) == (old sewn).get(span)
+    }
+  }
+
+  for at, needle in setup.needles {
+    invariant every span: Span {
+      if needle_over(span, setup, shift.dx, shift.dy, direction) is some(index)
+          and index < at
+          and not paused[index] {
+        sewn.get(span) == setup.needles[index].thread
+      } else {
+        sewn.get(span) == (old sewn).get(span)
+      }
+    }
+
+    if not paused[at] {
+      sewn[shift.hole_of(needle, setup).span(direction)] = needle.thread
+    }
+  }
 }
 
 // Sews a whole route on a fresh cloth.
-pub fn sew(take bar: Bar, route: [Step]) -> Machine {
-  var machine = Machine.new(bar)
-  for step in route { machine.apply(step) }
+pub fn sew(setup: Bar, route: [Step]) -> Machine {
+  claim succeeds == is_legal(setup, route)
+  claim if succeeds { result.bar == setup and result.route == route }
+
+  var machine = Machine.new(copy setup)
+  for at, step in route {
+    proof legal_from_the_start(setup, route, at + 1)
+    machine.apply(step)
+  }
+
   machine
 }
 
 // Unpicks the last step, and returns it. The cloth keeps nothing of what a stitch covered, so the
 // rest of the route is sewn again.
 pub fn Machine.undo(edit self) -> Step? {
+  claim result == (old @route).last() and @bar == old @bar
+  claim @route == (old @route)[..max((old @route).size - 1, 0)]
+
   last = try @route.last()
   self = sew(@bar, @route[..@route.size - 1]) catch _ { panic("these steps were accepted before") }
   last
