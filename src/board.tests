@@ -1,0 +1,43 @@
+// Returns the stitches of a path from the top left hole.
+fn stitches(thread: Thread, path: [Direction]) -> Cloth {
+  var made = Cloth(), at = Hole { column: 0, row: 0 }
+  for direction in path {
+    made[at.span(direction)] = thread
+    at = at.next(direction)
+  }
+
+  made
+}
+
+fn Board.corner(self) -> List<Text> {
+  @draw().text().lines()[..3].map(line => {
+    line.pad_end(width).char_list()[margin..margin + 9].map(char => "{char}").join("")
+  })
+}
+
+const square = stitches(:red, [:right, :down, :left, :up])
+
+test "the design is thin, and stitches are thick" {
+  sewn = stitches(:red, [:right])
+  expect Board { design: square, sewn }.corner() == ["┍━━━┑   ·", "│   │    ", "└───┘   ·"]
+}
+
+test "a stray stitch and a wrong color are marked" {
+  sewn = stitches(:blue, [:right, :right, :down])
+  expect Board { design: square, sewn }.corner() == ["┍━!r┯━×━┓", "│   │   ┃", "└───┘   ╹"]
+  expect Board { design: none, sewn }.corner() == ["╺━━━━━━━┓", "        ┃", "·   ·   ╹"]
+}
+
+test "letters name the threads" {
+  sewn = stitches(:red, [:down])
+  board = Board { design: square, sewn, has_letters: true }
+  expect board.corner() == ["┎─r─┐   ·", "┃r  │r   ", "┖─r─┘   ·"]
+}
+
+test "each thread is drawn in its own color" {
+  thread = each(Thread.all)
+  sewn = stitches(thread, [:right])
+  top = Board { design: none, sewn }.draw().runs()[0]
+  expect top.any(run => run.text == "╺━━━╸" and run.style.color == thread_color(thread))
+  expect Thread.all.count(other => thread_color(other) == thread_color(thread)) == 1
+}
