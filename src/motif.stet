@@ -46,6 +46,8 @@ fn retraces(path: [Direction]) -> Bool {
   spans.size < path.size
 }
 
+pub fn Motif.turns(self) -> Int { @path.chunks_by(direction => direction).size - 1 }
+
 type Symmetry =
   | arch  // The same on the left and the right, like a U.
   | wave  // The same when it's turned upside down, like an S.

@@ -10,6 +10,10 @@ test "a path may cross itself, but not go over a span again" {
   expect retraces([:right, :up, :left, :down, :right])
 }
 
+test "turns are counted between straight runs" {
+  expect Motif { path: [:right, :right, :up, :left, :left] }.turns() == 2
+}
+
 test "an arch comes back down the way it went up" {
   expect arch([:up, :right, :up], [:right]) == [:up, :right, :up, :right, :down, :right, :down]
 }
