@@ -1,0 +1,66 @@
+const left = Action.move_cursor(:left)
+const right = Action.move_cursor(:right)
+const sew_right = Action.move_bar(:right)
+
+// The design is two red stitches to the right from the cursor, sewn by one needle.
+fn after(actions: [Action]) -> Game {
+  var setup = Bar.new(3)
+  setup.put(9, :red)
+  var game = Game.new(Puzzle { solution: machine.sew(setup, [:stitch(:right), :stitch(:right)]) })
+  for action in actions { expect game.act(action) is none }
+  game
+}
+
+const solving: List<Action> = [:put_needle(:red), :start_sewing, sew_right, sew_right]
+
+test "sewing can't start with an empty bar" {
+  var game = after([:put_needle(:red), :remove_needle])
+  expect game.act(:start_sewing) is not none and game.phase == :threading
+}
+
+test "the cursor stops at the frame" {
+  var game = after(List.filled(9, left))
+  expect game.act(left) is not none and game.cursor == 0
+}
+
+test "the best cost is kept, and only a finished cloth sets it" {
+  expect after(solving[..3]).best is none
+  expect after(solving + [:move_bar(:left)]).best == 2
+  game = after(solving + [:rethread, right, :put_needle(:red), :start_sewing, :redo])
+  expect game.verdict() == :finished(-1) and game.best == 1
+}
+
+test "one key pauses and resumes, and one cuts and lowers" {
+  game = after(solving + [:toggle_pause(0), :toggle_pause(0), :toggle_cut, sew_right, :toggle_cut])
+  expect game.tape.machine.route[2..] == [:pause(0), :resume(0), :cut, :travel(:right), :lower]
+}
+
+test "the route survives a change of thread" {
+  game = after(
+    [:put_needle(:blue)] + solving[1..] + [:rethread, :put_needle(:red), :start_sewing, :redo_all]
+  )
+  expect game.verdict() == :finished(0)
+}
+
+test "a kept route is redone as far as it fits, and the rest isn't lost" {
+  var game =
+    after(solving + [:rethread] + List.filled(8, Action.slide_bar(:right)) + [:start_sewing])
+  expect game.act(:redo_all) == machine.Refusal.frame.message
+  expect game.tape.machine.route.size == 1 and game.tape.undone.size == 1
+}
+
+test "a new step replaces what was undone" {
+  game = after(solving + [:undo, :move_bar(:up), :redo])
+  expect game.tape.machine.route == [:stitch(:right), :stitch(:up)]
+}
+
+test "winding back and forward again gives the same machine" (actions: List<Action>) {
+  var game = after(solving)
+  for action in actions.first_items(60) { _ = game.act(action) }
+
+  before = game.tape
+  _ = game.act(:undo_all)
+  expect game.tape.machine.sewn.is_empty() and game.tape.machine.cost() == 0
+  for _ in before.machine.route { expect game.act(:redo) is none }
+  expect game.tape == before
+}
