@@ -6,7 +6,7 @@ import io
 import screen_io { ScreenIo }
 import terminal
 import extra/term_ui as ui
-import ./cloth { Cloth }
+import ./app { App, DesignId }
 import ./view
 
 // Every Needle at Once, an embroidery puzzle.
@@ -16,9 +16,12 @@ data Options is cli.Cli {}
 const time_to_stop = 5s
 
 // Takes over the terminal, runs the view until it ends, and then puts the terminal back.
-fn run_on_screen(edit sewn: Cloth) -> ui.Ending {
+fn run_on_screen(edit state: App) -> ui.Ending {
+  options = ui.Options { uses_mouse: false, uses_alt: false }
   (ending, received) = terminal.full_screen(time_to_stop, screen => with ScreenIo = screen.io() {
-    ui.run(edit sewn, (edit _draft, edit provider) => with ui.View = edit provider { view.show() })
+    ui.run(edit state, options, (edit draft, edit provider) => with ui.View = edit provider {
+      view.show(edit draft)
+    })
   })
 
   // If a signal stopped the program, it exits by that signal once main has returned.
@@ -28,8 +31,8 @@ fn run_on_screen(edit sewn: Cloth) -> ui.Ending {
 
 fn main() -> u8 {
   _ = cli.read<Options>("needles") catch e { return cli.report(e) }
-  var sewn = Cloth()
-  ending = run_on_screen(edit sewn) catch e {
+  var state = App.new(DesignId { level: :echo, number: 1 })
+  ending = run_on_screen(edit state) catch e {
     return io.report(1, "needles: can't use the terminal: {e}")
   }
 

@@ -1,7 +1,184 @@
 // What the screen shows.
 import extra/term_ui as ui
+import extra/tui { Frame, Run, Style }
+import ./app { App }
+import ./board { Board }
+import ./cloth { Direction, Faults }
+import ./game { Game }
+import ./hoop
+import ./keys
+import ./level
+import ./machine { Machine, Step }
 
-pub fn show() {
-  ui.label("Every Needle at Once")
+// The page is the hoop, with two lines above it and six below.
+const page_width = hoop.width
+const page_height = hoop.height + 8
+
+const plain = Style {}
+const faint = Style { dim: true }
+const strong = Style { bold: true }
+const good = Style { color: :green, bold: true }
+const warning = Style { color: :red, bold: true }
+
+pub fn show(edit state: App) {
   if ui.is_pressed(:char('q')) { ui.quit() }
+  ui.on_event(event => {
+    :key(key, :plain) = event else return false
+    keys.press(edit state, key)
+    true
+  })
+
+  ui.with_size((columns, rows) => {
+    if columns < page_width or rows < page_height {
+      ui.text(
+        "The cloth needs a terminal of {page_width} by {page_height}. Enlarge it, or press q to quit."
+      )
+    } else {
+      ui.canvas(
+        (edit frame) => frame.put_frame(
+          (columns - page_width) / 2,
+          (rows - page_height) / 2,
+          page(state),
+        )
+      )
+    }
+  })
+}
+
+fn page(state: App) -> Frame {
+  var frame = Frame.new((page_width, page_height))
+  frame.put(1, 0, "Every Needle at Once", strong)
+  put_right(
+    edit frame,
+    0,
+    "level {Int(state.id.level) + 1}: {state.id.level.name} · design {state.id.number}",
+  )
+  frame.put(1, 1, level.advice(state.id.level), faint)
+
+  game = state.game
+  machine = game.tape.machine
+  picture = Board { design: game.puzzle.design(), sewn: machine.sewn }
+  cursor: Int? = if game.phase is :threading { game.cursor } else { none }
+  frame.put_frame(
+    0,
+    2,
+    hoop.draw(picture, machine, cursor, shows_needles: game.verdict() is :unfinished(_)),
+  )
+
+  below = 2 + hoop.height
+  frame.put_row(1, below, route_line(machine.route, game.tape.undone))
+  frame.put(1, below + 1, bill(machine), plain)
+  put_right(edit frame, below + 1, scores(game))
+  frame.put_row(1, below + 2, [status(state)])
+  frame.put_row(1, below + 4, key_line(mode_keys(state)))
+  frame.put_row(1, below + 5, key_line([("q", "quit")]))
+  frame
+}
+
+fn put_right(edit frame: Frame, row: Int, text: Str) {
+  frame.put(page_width - 1 - text.char_count(), row, text, plain)
+}
+
+table arrow(direction: Direction) -> Str {
+  :left  => "←"
+  :right => "→"
+  :up    => "↑"
+  :down  => "↓"
+}
+
+fn symbol(step: Step) -> Text {
+  match step {
+    :stitch(direction) | :travel(direction) => arrow(direction)
+    :pause(index) => "-{index + 1}"
+    :resume(index) => "+{index + 1}"
+    :cut => "("
+    :lower => ")"
+  }
+}
+
+// Shows the end of the route, and then faintly the first of the steps that can be redone.
+fn route_line(route: [Step], undone: [Step]) -> List<Run> {
+  room = page_width - 10
+  ahead = undone.last_items(room).reversed().map(step => symbol(step)).join("").char_list()
+  behind = route.last_items(room + 1).map(step => symbol(step)).join("").char_list()
+  shown = behind.last_items(room - min(ahead.size, room / 4))
+  [
+    Run { text: if shown.size < behind.size { "Route …" } else { "Route  " } },
+    Run { text: Text.from_chars(shown), style: strong },
+    Run { text: Text.from_chars(ahead.first_items(room - shown.size)), style: faint },
+  ]
+}
+
+fn bill(made: Machine) -> Text {
+  stitches = made.route.count(step => step is :stitch(_)).with_noun("stitch", "stitches")
+  pauses = made.route.count(step => step is :pause(_)).with_noun("pause", "pauses")
+  cuts = made.route.count(step => step is :cut).with_noun("cut", "cuts")
+  "Cost   {made.cost()} for {stitches}, {pauses}, {cuts}"
+}
+
+fn scores(game: Game) -> Text {
+  best = if game.best is some(cost) { "your best {cost} · " } else { "" }
+  "{best}machine {game.puzzle.par()}"
+}
+
+fn status(state: App) -> Run {
+  if state.notice is some(text) { return Run { text, style: warning } }
+  tape = state.game.tape
+  match state.game.verdict() {
+    :finished(over_par) => Run { text: comparison(over_par), style: good }
+    :unfinished(_) if state.game.phase is :threading => Run {
+      text: "Put each needle on the hole where it starts, and then press Enter.",
+    }
+    :unfinished(_) if tape.machine.is_lifted => Run {
+      text: "The threads are cut, so the bar moves without sewing. Press c to lower it.",
+    }
+    :unfinished(_) if tape.machine.route.is_empty() and not tape.undone.is_empty() => Run {
+      text: "Sew a new route, or press R to sew your last one again.",
+    }
+    :unfinished(faults) => Run { text: progress(faults) }
+  }
+}
+
+fn comparison(over_par: Int) -> Text {
+  if over_par < 0 {
+    "Finished, and you beat the machine by {-over_par}!"
+  } else if over_par == 0 {
+    "Finished, and you matched the machine!"
+  } else {
+    "Finished, for {over_par} more than the machine. There's a cheaper way."
+  }
+}
+
+fn progress(faults: Faults) -> Text {
+  var parts: List<Text> = ["{faults.missing} to sew"]
+  if faults.miscolored > 0 { parts.push("{faults.miscolored} in the wrong color (!)") }
+  if faults.stray > 0 { parts.push("{faults.stray} outside the design (×), to undo") }
+  "Cloth  {parts.join(", ")}"
+}
+
+fn mode_keys(state: App) -> List<(Str, Str)> {
+  match state.game.phase {
+    :threading => [
+      ("arrows", "move"),
+      ("r y g b", "put a needle"),
+      ("x", "remove"),
+      ("< >", "slide all"),
+      ("Enter", "sew"),
+    ]
+    :sewing => [
+      ("arrows", "stitch"),
+      ("1-6", "pause"),
+      ("c", "cut"),
+      ("u", "undo"),
+      ("r", "redo"),
+      ("Tab", "change the needles"),
+    ]
+  }
+}
+
+fn key_line(entries: [(Str, Str)]) -> List<Run> {
+  entries.flat_map(((key, meaning)) => [
+    Run { text: key, style: strong },
+    Run { text: " {meaning}  ", style: faint },
+  ])
 }

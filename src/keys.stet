@@ -1,0 +1,50 @@
+// What each key does.
+import extra/tui { Key }
+import ./app { App }
+import ./cloth { Direction, Thread }
+import ./game { Action }
+import ./machine
+
+table arrow(key: Key) -> Direction? {
+  :left or :char('h')  => :left
+  :right or :char('l') => :right
+  :up or :char('k')    => :up
+  :down or :char('j')  => :down
+  else                 => none
+}
+
+fn threading_action(key: Key) -> Action? {
+  if arrow(key) is some(direction) { return :move_cursor(direction) }
+  match key {
+    :char('<') | :char(',') => :slide_bar(:left)
+    :char('>') | :char('.') => :slide_bar(:right)
+    :char('x') | :backspace | :delete => :remove_needle
+    :enter | :tab => :start_sewing
+    :char(letter) => :put_needle(try Thread.all.first_where(thread => thread.letter == letter))
+    else => none
+  }
+}
+
+fn sewing_action(key: Key) -> Action? {
+  if arrow(key) is some(direction) { return :move_bar(direction) }
+  match key {
+    :char('c') | :char(' ') => :toggle_cut
+    :char('u') | :backspace => :undo
+    :char('r') => :redo
+    :char('U') | :home => :undo_all
+    :char('R') | :end => :redo_all
+    :tab => :rethread
+    :char(digit) => :toggle_pause(try machine.NeedleIndex.of(Int(digit) - Int('1')))
+    else => none
+  }
+}
+
+pub fn press(edit state: App, key: Key) {
+  state.notice = none
+  action = match state.game.phase {
+    :threading => threading_action(key)
+    :sewing => sewing_action(key)
+  }
+
+  if action is some(chosen) { state.act(chosen) }
+}

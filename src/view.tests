@@ -1,0 +1,90 @@
+// A Session runs the view with no terminal.
+import ./app { DesignId }
+import ./level { Level }
+
+type Player { state: App, session: ui.Session }
+
+fn Player.new(level: Level = :echo, number: Int = 1, size: (Int, Int) = (80, 24)) -> Player {
+  Player { state: App.new(DesignId { level, number }), session: ui.Session.new(size) }
+}
+
+// Returns the text on the screen after these keys are typed.
+fn Player.types(edit self, typed: Str) -> ignorable Text {
+  @session.send_keys(typed)
+  edit state = @state
+  @session.render((edit provider) => with ui.View = edit provider { show(edit state) }).text()
+}
+
+table key_for(direction: Direction) -> Str {
+  :left  => "\x1b[D"
+  :right => "\x1b[C"
+  :up    => "\x1b[A"
+  :down  => "\x1b[B"
+}
+
+// Returns the keys that copy the hidden needles and route, in a game that hasn't been touched.
+fn solving_keys(solution: Machine) -> Text {
+  var typed = "kkk" + "j".repeat(solution.bar.row)
+  for needle in solution.bar.needles {
+    typed += "h".repeat(18) + "l".repeat(needle.column) + "{needle.thread.letter}"
+  }
+
+  typed += "\r"
+  for step in solution.route {
+    typed += match step {
+      :stitch(direction) | :travel(direction) => "{key_for(direction)}"
+      :pause(index) | :resume(index) => "{index + 1}"
+      :cut | :lower => "c"
+    }
+  }
+
+  typed
+}
+
+fn Player.solves(edit self) -> ignorable Text { @types(solving_keys(@state.game.puzzle.solution)) }
+
+test "a design of each level can be finished from the keyboard" {
+  var player = Player.new(each(Level.all), each(1, 2))
+  par = player.state.game.puzzle.par()
+  screen = player.solves()
+  expect screen.contains("you matched the machine") and screen.contains("Cost   {par} for")
+  expect screen.contains("your best {par} · machine {par}")
+  expect player.types("u").contains("Cloth  ")
+  expect player.types("rcc").contains("for 4 more than the machine")
+}
+
+test "a cheaper route is said to beat the machine" {
+  expect comparison(-2) == "Finished, and you beat the machine by 2!"
+}
+
+test "the route and its bill are shown" {
+  var player = Player.new()
+  screen = player.types("rllb\rlk2h2cjcl")
+  expect screen.contains("Route  →↑-2←+2(↓)→")
+  expect screen.contains("Cost   10 for 4 stitches, 1 pause, 1 cut")
+}
+
+test "a long route shows its end" {
+  var player = Player.new()
+  expect player.types("r\r" + "lh".repeat(50) + "k").contains("Route …" + "→←".repeat(34) + "↑\n")
+}
+
+test "a refusal is explained until the next key" {
+  var player = Player.new()
+  expect player.types("\r").contains("Put a needle on the bar first")
+  expect player.types("r\rkkkk").contains("The frame stops the bar")
+  expect player.types("2").contains("no needle with that number")
+  expect not player.types("j").contains("no needle with that number")
+}
+
+test "a small terminal is told what's needed, and q still quits" {
+  var player = Player.new(size: (60, 20))
+  expect player.types("").contains("79 by 24")
+  player.types("q")
+  expect player.session.has_quit()
+}
+
+test "a screen of any size can be drawn" (columns: u8, rows: u8) {
+  var player = Player.new(size: (Int(columns), Int(rows)))
+  player.types("r\rl")
+}
