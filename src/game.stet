@@ -38,6 +38,10 @@ pub fn Game.new(take puzzle: Puzzle) -> Game {
   Game { puzzle, tape: Tape.new(Machine.new(Bar.new(cloth.rows / 2))) }
 }
 
+pub fn Game.is_started(self) -> Bool {
+  not @tape.machine.bar.needles.is_empty() or not @tape.undone.is_empty() or @best is not none
+}
+
 pub fn Game.verdict(self) -> Verdict { @puzzle.judge(@tape.machine) }
 
 // Returns the reason if the action is refused.

@@ -41,6 +41,16 @@ fn sewing_action(key: Key) -> Action? {
 
 pub fn press(edit state: App, key: Key) {
   state.notice = none
+  match key {
+    :char('n') => state.change_design(1)
+    :char('p') => state.change_design(-1)
+    :char(']') => state.change_level(1)
+    :char('[') => state.change_level(-1)
+    else => play(edit state, key)
+  }
+}
+
+fn play(edit state: App, key: Key) {
   action = match state.game.phase {
     :threading => threading_action(key)
     :sewing => sewing_action(key)

@@ -7,10 +7,20 @@ import screen_io { ScreenIo }
 import terminal
 import extra/term_ui as ui
 import ./app { App, DesignId }
+import ./level { Level }
+import ./puzzle { DesignNumber }
 import ./view
 
 // Every Needle at Once, an embroidery puzzle.
-data Options is cli.Cli {}
+data Options {
+  level: Level = :echo,   // the kind of design to start with
+  design: DesignNumber?,  // start with design N, and not a random one
+}
+
+Options is cli.Cli { level as "--level", design as "--design N" }
+
+// A random design has a short number, so that it's easy to pass on to a friend.
+const random_designs = 999
 
 // How long the program has to finish after a signal such as SIGTERM.
 const time_to_stop = 5s
@@ -30,8 +40,9 @@ fn run_on_screen(edit state: App) -> ui.Ending {
 }
 
 fn main() -> u8 {
-  _ = cli.read<Options>("needles") catch e { return cli.report(e) }
-  var state = App.new(DesignId { level: :echo, number: 1 })
+  options = cli.read<Options>("needles") catch e { return cli.report(e) }
+  number = options.design else (1 + Random.below(random_designs))
+  var state = App.new(DesignId { level: options.level, number })
   ending = run_on_screen(edit state) catch e {
     return io.report(1, "needles: can't use the terminal: {e}")
   }

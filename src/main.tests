@@ -35,3 +35,15 @@ test "it says so if there's no terminal" {
   Terminal.attached = false
   expect main() == 1 and Log.lines.any(line => line.contains("can't use the terminal"))
 }
+
+test "the options choose the first design" {
+  run_as_written()
+  Env.arguments = ["--level", "leap", "--design", "42"]
+  Stdin.after(1s, "q")
+  expect main() == 0 and Stdout.out.contains("level 5: leap · design 42")
+}
+
+test "a design or a level that doesn't exist is refused" {
+  Env.arguments = each(["--design", "0"], ["--level", "hard"])
+  expect main() == 2
+}

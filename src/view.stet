@@ -71,7 +71,7 @@ fn page(state: App) -> Frame {
   put_right(edit frame, below + 1, scores(game))
   frame.put_row(1, below + 2, [status(state)])
   frame.put_row(1, below + 4, key_line(mode_keys(state)))
-  frame.put_row(1, below + 5, key_line([("q", "quit")]))
+  frame.put_row(1, below + 5, key_line(shared_keys))
   frame
 }
 
@@ -141,9 +141,9 @@ fn status(state: App) -> Run {
 
 fn comparison(over_par: Int) -> Text {
   if over_par < 0 {
-    "Finished, and you beat the machine by {-over_par}!"
+    "Finished, and you beat the machine by {-over_par}! Press n for another."
   } else if over_par == 0 {
-    "Finished, and you matched the machine!"
+    "Finished, and you matched the machine! Press n for another, or ] for harder."
   } else {
     "Finished, for {over_par} more than the machine. There's a cheaper way."
   }
@@ -175,6 +175,8 @@ fn mode_keys(state: App) -> List<(Str, Str)> {
     ]
   }
 }
+
+const shared_keys: List<(Str, Str)> = [("n p", "design"), ("[ ]", "level"), ("q", "quit")]
 
 fn key_line(entries: [(Str, Str)]) -> List<Run> {
   entries.flat_map(((key, meaning)) => [

@@ -54,7 +54,7 @@ test "a design of each level can be finished from the keyboard" {
 }
 
 test "a cheaper route is said to beat the machine" {
-  expect comparison(-2) == "Finished, and you beat the machine by 2!"
+  expect comparison(-2) == "Finished, and you beat the machine by 2! Press n for another."
 }
 
 test "the route and its bill are shown" {
@@ -75,6 +75,23 @@ test "a refusal is explained until the next key" {
   expect player.types("r\rkkkk").contains("The frame stops the bar")
   expect player.types("2").contains("no needle with that number")
   expect not player.types("j").contains("no needle with that number")
+}
+
+test "work on a design is still there after a look at others" {
+  var player = Player.new()
+  before = player.types("r\rll")
+  expect player.types("n").contains("level 1: echo · design 2")
+  expect player.types("]").contains("level 2: neighbors · design 2")
+  expect player.state.game.puzzle == Player.new(:neighbors, 2).state.game.puzzle
+  expect player.types("b\rk[p") == before
+  expect player.types("]n").contains("Route  ↑")
+}
+
+test "the levels and the design numbers have ends" {
+  var first = Player.new(), last = Player.new(:sampler, Int.max_value())
+  expect first.types("p").contains("no more designs")
+    and first.types("[").contains("no more levels")
+  expect last.types("n").contains("no more designs") and last.types("]").contains("no more levels")
 }
 
 test "a small terminal is told what's needed, and q still quits" {
