@@ -1,4 +1,5 @@
 // The state of the whole program.
+import ./demo { Demo }
 import ./game { Action, Game }
 import ./level { Level }
 import ./puzzle { DesignNumber, Puzzle }
@@ -10,6 +11,8 @@ pub type App {
   pub readonly game: Game,
   // The other designs that the player has started, as they were left.
   shelf: Map<DesignId, Game> = Map(),
+  // While this is there, it's shown in place of the player's own work.
+  pub demo: Demo? = none,
   // Why the last key was refused.
   pub notice: Text? = none,
 }
@@ -19,6 +22,10 @@ fn DesignId.new_game(self) -> Game { Game.new(Puzzle.new(@level, @number)) }
 pub fn App.new(id: DesignId) -> App { App { id, game: id.new_game() } }
 
 pub fn App.act(edit self, action: Action) { @notice = @game.act(action) }
+
+pub fn App.toggle_demo(edit self) {
+  @demo = if @demo is none { Demo.new(@game.puzzle) } else { none }
+}
 
 pub fn App.change_design(edit self, offset: Int) {
   if @id.number.checked_add(offset) is some(number) and number >= 1 {
@@ -40,4 +47,5 @@ fn App.open(edit self, id: DesignId) {
   if @game.is_started() { @shelf[@id] = @game }
   @game = @shelf.swap_remove(id) else id.new_game()
   @id = id
+  @demo = none
 }

@@ -2,6 +2,7 @@
 import extra/tui { Key }
 import ./app { App }
 import ./cloth { Direction, Thread }
+import ./demo { Demo }
 import ./game { Action }
 import ./machine
 
@@ -46,8 +47,20 @@ pub fn press(edit state: App, key: Key) {
     :char('p') => state.change_design(-1)
     :char(']') => state.change_level(1)
     :char('[') => state.change_level(-1)
-    else => play(edit state, key)
+    :char('m') => state.toggle_demo()
+    :escape => state.demo = none
+    else => if edit state.demo is some(shown) {
+      watch(edit shown, key)
+    } else {
+      play(edit state, key)
+    }
   }
+}
+
+fn watch(edit shown: Demo, key: Key) {
+  if arrow(key) == :right { shown.step_forward() }
+  if arrow(key) == :left { shown.step_back() }
+  if key is :char(' ') | :enter { shown.toggle_playing() }
 }
 
 fn play(edit state: App, key: Key) {

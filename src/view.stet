@@ -14,10 +14,13 @@ import ./machine { Machine, Step }
 const page_width = hoop.width
 const page_height = hoop.height + 8
 
+const demo_step_time = 250ms
+
 const plain = Style {}
 const faint = Style { dim: true }
 const strong = Style { bold: true }
 const good = Style { color: :green, bold: true }
+const aside = Style { color: :cyan, bold: true }
 const warning = Style { color: :red, bold: true }
 
 pub fn show(edit state: App) {
@@ -27,6 +30,10 @@ pub fn show(edit state: App) {
     keys.press(edit state, key)
     true
   })
+
+  if edit state.demo is some(shown) and shown.is_playing and ui.every("demo", demo_step_time) {
+    shown.advance()
+  }
 
   ui.with_size((columns, rows) => {
     if columns < page_width or rows < page_height {
@@ -56,17 +63,19 @@ fn page(state: App) -> Frame {
   frame.put(1, 1, level.advice(state.id.level), faint)
 
   game = state.game
-  machine = game.tape.machine
+  tape = if state.demo is some(shown) { shown.tape } else { game.tape }
+  machine = tape.machine
   picture = Board { design: game.puzzle.design(), sewn: machine.sewn }
-  cursor: Int? = if game.phase is :threading { game.cursor } else { none }
-  frame.put_frame(
-    0,
-    2,
-    hoop.draw(picture, machine, cursor, shows_needles: game.verdict() is :unfinished(_)),
-  )
+  cursor: Int? = if game.phase is :threading and state.demo is none { game.cursor } else { none }
+  is_unfinished = game.puzzle.judge(machine) is :unfinished(_)
+  frame.put_frame(0, 2, hoop.draw(picture, machine, cursor, shows_needles: is_unfinished))
 
   below = 2 + hoop.height
-  frame.put_row(1, below, route_line(machine.route, game.tape.undone))
+  frame.put_row(
+    1,
+    below,
+    route_line(machine.route, if state.demo is none { tape.undone } else { [] }),
+  )
   frame.put(1, below + 1, bill(machine), plain)
   put_right(edit frame, below + 1, scores(game))
   frame.put_row(1, below + 2, [status(state)])
@@ -123,6 +132,10 @@ fn scores(game: Game) -> Text {
 
 fn status(state: App) -> Run {
   if state.notice is some(text) { return Run { text, style: warning } }
+  if state.demo is not none {
+    return Run { text: "This is the machine's own route. Your work is safe.", style: aside }
+  }
+
   tape = state.game.tape
   match state.game.verdict() {
     :finished(over_par) => Run { text: comparison(over_par), style: good }
@@ -157,6 +170,10 @@ fn progress(faults: Faults) -> Text {
 }
 
 fn mode_keys(state: App) -> List<(Str, Str)> {
+  if state.demo is not none {
+    return [("← →", "step"), ("Space", "play or stop"), ("m", "back to your work")]
+  }
+
   match state.game.phase {
     :threading => [
       ("arrows", "move"),
@@ -176,7 +193,12 @@ fn mode_keys(state: App) -> List<(Str, Str)> {
   }
 }
 
-const shared_keys: List<(Str, Str)> = [("n p", "design"), ("[ ]", "level"), ("q", "quit")]
+const shared_keys: List<(Str, Str)> = [
+  ("m", "machine's route"),
+  ("n p", "design"),
+  ("[ ]", "level"),
+  ("q", "quit"),
+]
 
 fn key_line(entries: [(Str, Str)]) -> List<Run> {
   entries.flat_map(((key, meaning)) => [

@@ -94,6 +94,28 @@ test "the levels and the design numbers have ends" {
   expect last.types("n").contains("no more designs") and last.types("]").contains("no more levels")
 }
 
+test "the machine's route is shown a step at a time, and earns the player nothing" {
+  var player = Player.new(:sampler)
+  before = player.types("r\rll")
+  expect player.types("m").contains("Route\n Cost   0 for")
+  expect player.types("lllh").contains("Cost   2 for")
+
+  player.types(" ")
+  for _ in player.state.game.puzzle.solution.route {
+    player.session.advance(demo_step_time)
+    player.types("")
+  }
+
+  expect player.state.demo?.tape.machine == player.state.game.puzzle.solution
+  expect player.types(" ").contains("Cost   0 for")
+  expect player.types("m") == before
+}
+
+test "the next design's route isn't given away" {
+  var player = Player.new()
+  expect not player.types("mn").contains("own route")
+}
+
 test "a small terminal is told what's needed, and q still quits" {
   var player = Player.new(size: (60, 20))
   expect player.types("").contains("79 by 24")

@@ -1,0 +1,33 @@
+// Shows the hidden route. It starts with only the needles, so a player can take a small hint and
+// leave.
+import ./puzzle { Puzzle }
+import ./tape { Tape }
+
+pub type Demo { pub readonly tape: Tape, pub readonly is_playing: Bool = false }
+
+pub fn Demo.new(puzzle: Puzzle) -> Demo {
+  var tape = Tape.new(puzzle.solution)
+  tape.rewind()
+  Demo { tape }
+}
+
+// Takes the next step, and stops playing at the end.
+pub fn Demo.advance(edit self) {
+  @tape.redo() catch _ { panic("the machine has sewn this route before") }
+  if @tape.undone.is_empty() { @is_playing = false }
+}
+
+pub fn Demo.step_forward(edit self) {
+  @is_playing = false
+  @advance()
+}
+
+pub fn Demo.step_back(edit self) {
+  @is_playing = false
+  @tape.undo()
+}
+
+pub fn Demo.toggle_playing(edit self) {
+  if @tape.undone.is_empty() { @tape.rewind() }
+  @is_playing = not @is_playing
+}
