@@ -6,6 +6,9 @@ import ./puzzle { DesignNumber, Puzzle }
 
 pub data DesignId { level: Level, number: DesignNumber }
 
+// What's drawn on the cloth.
+pub type Look = both | design | stitches
+
 pub type App {
   pub readonly id: DesignId,
   pub readonly game: Game,
@@ -13,6 +16,9 @@ pub type App {
   shelf: Map<DesignId, Game> = Map(),
   // While this is there, it's shown in place of the player's own work.
   pub demo: Demo? = none,
+  pub readonly look: Look = :both,
+  pub has_letters: Bool = false,
+  pub is_help_open: Bool = false,
   // Why the last key was refused.
   pub notice: Text? = none,
 }
@@ -22,6 +28,8 @@ fn DesignId.new_game(self) -> Game { Game.new(Puzzle.new(@level, @number)) }
 pub fn App.new(id: DesignId) -> App { App { id, game: id.new_game() } }
 
 pub fn App.act(edit self, action: Action) { @notice = @game.act(action) }
+
+pub fn App.change_look(edit self) { @look = Look.all[(Int(@look) + 1) % Look.all.size] }
 
 pub fn App.toggle_demo(edit self) {
   @demo = if @demo is none { Demo.new(@game.puzzle) } else { none }

@@ -42,11 +42,19 @@ fn sewing_action(key: Key) -> Action? {
 
 pub fn press(edit state: App, key: Key) {
   state.notice = none
+  if state.is_help_open {
+    state.is_help_open = false
+    return
+  }
+
   match key {
     :char('n') => state.change_design(1)
     :char('p') => state.change_design(-1)
     :char(']') => state.change_level(1)
     :char('[') => state.change_level(-1)
+    :char('v') => state.change_look()
+    :char('t') => state.has_letters = not state.has_letters
+    :char('?') => state.is_help_open = true
     :char('m') => state.toggle_demo()
     :escape => state.demo = none
     else => if edit state.demo is some(shown) {

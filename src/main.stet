@@ -43,6 +43,7 @@ fn main() -> u8 {
   options = cli.read<Options>("needles") catch e { return cli.report(e) }
   number = options.design else (1 + Random.below(random_designs))
   var state = App.new(DesignId { level: options.level, number })
+  state.has_letters = terminal.palette(:output) is :plain | :no_color
   ending = run_on_screen(edit state) catch e {
     return io.report(1, "needles: can't use the terminal: {e}")
   }

@@ -2,6 +2,7 @@
 import sockets { FakeSignals }
 import system { FakeEnv, FakeLog, FakeStdin, FakeStdout }
 import unix { FakeTerminal }
+import ./cloth { Thread }
 
 with Env = FakeEnv.new(),
   Log = FakeLog.new(),
@@ -46,4 +47,15 @@ test "the options choose the first design" {
 test "a design or a level that doesn't exist is refused" {
   Env.arguments = each(["--design", "0"], ["--level", "hard"])
   expect main() == 2
+}
+
+test "threads are labeled from the start if there's no color" {
+  run_as_written()
+  has_color = each(true, false)
+  Env.vars["TERM"] = "xterm-256color"
+  if not has_color { Env.vars["NO_COLOR"] = "1" }
+  Env.arguments = ["--design", "1"]
+  Stdin.after(1s, "q")
+  expect main() == 0
+  expect Thread.all.any(thread => Stdout.out.contains("─{thread.letter}─")) == not has_color
 }

@@ -3,8 +3,9 @@ import extra/term_ui as ui
 import extra/tui { Frame, Run, Style }
 import ./app { App }
 import ./board { Board }
-import ./cloth { Direction, Faults }
+import ./cloth { Cloth, Direction, Faults }
 import ./game { Game }
+import ./help
 import ./hoop
 import ./keys
 import ./level
@@ -60,15 +61,31 @@ fn page(state: App) -> Frame {
     0,
     "level {Int(state.id.level) + 1}: {state.id.level.name} · design {state.id.number}",
   )
+  if state.is_help_open {
+    for row, line in help.text().lines() { frame.put(1, 2 + row, line, plain) }
+    return frame
+  }
+
   frame.put(1, 1, level.advice(state.id.level), faint)
 
   game = state.game
   tape = if state.demo is some(shown) { shown.tape } else { game.tape }
   machine = tape.machine
-  picture = Board { design: game.puzzle.design(), sewn: machine.sewn }
+  blank = Cloth()
+  has_letters = state.has_letters
+  picture = match state.look {
+    :both => Board { design: game.puzzle.design(), sewn: machine.sewn, has_letters }
+    :design => Board { design: game.puzzle.design(), sewn: blank, has_letters }
+    :stitches => Board { design: none, sewn: machine.sewn, has_letters }
+  }
+
   cursor: Int? = if game.phase is :threading and state.demo is none { game.cursor } else { none }
-  is_unfinished = game.puzzle.judge(machine) is :unfinished(_)
-  frame.put_frame(0, 2, hoop.draw(picture, machine, cursor, shows_needles: is_unfinished))
+
+  // A finished piece is shown without the needles in the way.
+  shows_needles = state.look is not :design and game.puzzle.judge(machine) is :unfinished(_)
+  frame.put_frame(0, 2, hoop.draw(picture, machine, cursor, shows_needles))
+
+  if state.look is not :both { frame.put(3, 3, " only the {state.look.name} (v) ", aside) }
 
   below = 2 + hoop.height
   frame.put_row(
@@ -197,6 +214,9 @@ const shared_keys: List<(Str, Str)> = [
   ("m", "machine's route"),
   ("n p", "design"),
   ("[ ]", "level"),
+  ("v", "view"),
+  ("t", "letters"),
+  ("?", "help"),
   ("q", "quit"),
 ]
 

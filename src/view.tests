@@ -116,6 +116,44 @@ test "the next design's route isn't given away" {
   expect not player.types("mn").contains("own route")
 }
 
+test "the design and the stitches can each be seen alone" {
+  var player = Player.new()
+  expect player.types("r\rl").contains("━")
+  design = player.types("v")
+  expect design.contains("only the design") and not design.contains("━")
+  expect player.types("v").contains("━") and not player.types("").contains("×━")
+  expect not player.types("v").contains("only the")
+}
+
+test "t turns the letters on and off" {
+  var player = Player.new(:sampler)
+  thread = player.state.game.puzzle.solution.bar.needles[0].thread
+  expect player.types("t").contains("│{thread.letter}")
+  expect not player.types("t").contains("│{thread.letter}")
+}
+
+test "all of the help fits, and the key that closes it does nothing else" {
+  var player = Player.new()
+  before = player.types("")
+  screen = player.types("?")
+  expect help.text().lines().all(line => screen.contains(line))
+  expect player.types("r") == before
+}
+
+type Typed = Int where 0 <= it < 28
+
+test "no keys break the screen, or win without sewing the design" (typed: List<Typed>) {
+  all_keys = "hjklrygbx<>\r\tc126uURmn[]vt? "
+  var player = Player.new()
+  player.types("rllb\r")
+  for at in typed.first_items(40) {
+    screen = player.types(all_keys[at..at + 1])
+    game = player.state.game
+    expect screen.contains("Every Needle at Once")
+    if screen.contains("Finished") { expect game.tape.machine.sewn == game.puzzle.design() }
+  }
+}
+
 test "a small terminal is told what's needed, and q still quits" {
   var player = Player.new(size: (60, 20))
   expect player.types("").contains("79 by 24")
