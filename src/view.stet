@@ -25,7 +25,8 @@ const aside = Style { color: :cyan, bold: true }
 const warning = Style { color: :red, bold: true }
 
 pub fn show(edit state: App) {
-  if ui.is_pressed(:char('q')) { ui.quit() }
+  // On the help page, q only closes that page.
+  if not state.is_help_open and ui.is_pressed(:char('q')) { ui.quit() }
   ui.on_event(event => {
     :key(key, :plain) = event else return false
     keys.press(edit state, key)
@@ -171,9 +172,9 @@ fn status(state: App) -> Run {
 
 fn comparison(over_par: Int) -> Text {
   if over_par < 0 {
-    "Finished, and you beat the machine by {-over_par}! Press n for another."
+    "Finished, and you beat the machine by {-over_par}! Press n for another design."
   } else if over_par == 0 {
-    "Finished, and you matched the machine! Press n for another, or ] for harder."
+    "Finished, and you matched the machine! Press n for another design."
   } else {
     "Finished, for {over_par} more than the machine. There's a cheaper way."
   }
@@ -181,8 +182,8 @@ fn comparison(over_par: Int) -> Text {
 
 fn progress(faults: Faults) -> Text {
   var parts: List<Text> = ["{faults.missing} to sew"]
-  if faults.miscolored > 0 { parts.push("{faults.miscolored} in the wrong color (!)") }
-  if faults.stray > 0 { parts.push("{faults.stray} outside the design (×), to undo") }
+  if faults.miscolored > 0 { parts.push("{faults.miscolored} to sew over (!)") }
+  if faults.stray > 0 { parts.push("{faults.stray} to undo (×)") }
   "Cloth  {parts.join(", ")}"
 }
 

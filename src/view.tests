@@ -54,7 +54,12 @@ test "a design of each level can be finished from the keyboard" {
 }
 
 test "a cheaper route is said to beat the machine" {
-  expect comparison(-2) == "Finished, and you beat the machine by 2! Press n for another."
+  expect comparison(-2) == "Finished, and you beat the machine by 2! Press n for another design."
+}
+
+test "the count of faults fits on its line" {
+  line = progress(Faults { missing: 100, miscolored: 100, stray: 100 })
+  expect line == "Cloth  100 to sew, 100 to sew over (!), 100 to undo (×)"
 }
 
 test "the route and its bill are shown" {
@@ -137,7 +142,7 @@ test "all of the help fits, and the key that closes it does nothing else" {
   before = player.types("")
   screen = player.types("?")
   expect help.text().lines().all(line => screen.contains(line))
-  expect player.types("r") == before
+  expect player.types(each("r", "q")) == before and not player.session.has_quit()
 }
 
 type Typed = Int where 0 <= it < 28
