@@ -13,11 +13,11 @@ import ./view
 
 // Every Needle at Once, an embroidery puzzle.
 data Options {
-  level: Level = :echo,   // the kind of design to start with
-  design: DesignNumber?,  // start with design N, and not a random one
+  level: Level = :echo,   // echo, neighbors, overlay, rest, leap or sampler
+  design: DesignNumber?,  // the number of the design, or else a random one
 }
 
-Options is cli.Cli { level as "--level", design as "--design N" }
+Options is cli.Cli { level as "LEVEL", design as "DESIGN" }
 
 // A random design has a short number, so that it's easy to pass on to a friend.
 const random_designs = 999

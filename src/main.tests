@@ -37,15 +37,15 @@ test "it says so if there's no terminal" {
   expect main() == 1 and Log.lines.any(line => line.contains("can't use the terminal"))
 }
 
-test "the options choose the first design" {
+test "the arguments choose the first design" {
   run_as_written()
-  Env.arguments = ["--level", "leap", "--design", "42"]
+  Env.arguments = ["leap", "42"]
   Stdin.after(1s, "q")
   expect main() == 0 and Stdout.out.contains("level 5: leap · design 42")
 }
 
 test "a design or a level that doesn't exist is refused" {
-  Env.arguments = each(["--design", "0"], ["--level", "hard"])
+  Env.arguments = each(["echo", "0"], ["hard", "1"])
   expect main() == 2
 }
 
@@ -54,7 +54,7 @@ test "threads are labeled from the start if there's no color" {
   has_color = each(true, false)
   Env.vars["TERM"] = "xterm-256color"
   if not has_color { Env.vars["NO_COLOR"] = "1" }
-  Env.arguments = ["--design", "1"]
+  Env.arguments = ["echo", "1"]
   Stdin.after(1s, "q")
   expect main() == 0
   expect Thread.all.any(thread => Stdout.out.contains("─{thread.letter}─")) == not has_color

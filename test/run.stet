@@ -1,6 +1,6 @@
 // Types into the built program, PROGRAM, on a terminal of its own, and checks what it draws.
 //
-// Keep this to starting, a key or two and quitting. Test whole screens with a ui.Session.
+// It plays the example in README.md, and then a very long route.
 import exec
 import net
 import settings
@@ -25,11 +25,23 @@ fn main() {
     input_permit: exec.any_input(),
   }
 
-  // To pass arguments, write "{program} ARG" in place of `program`.
-  :started(child) = exec.start(program, options) else panic("it didn't start")
+  :started(child) = exec.start("{program} echo 1", options) else panic("it didn't start")
   terminal = Exec.stream(child, :input) else panic("it has no terminal")
   var screen = tui.Pane.new(80, 24, 0)
-  wait_for(terminal, edit screen, "Every Needle at Once")
+  wait_for(terminal, edit screen, "level 1: echo · design 1")
+  terminal.add("kyhhhhhhhrllllllllllllllg\r".bytes)
+  wait_for(terminal, edit screen, "45 to sew")
+  terminal.add("kkljjhjhjjjhkkl".bytes)
+  wait_for(terminal, edit screen, "you matched the machine")
+
+  // The keys go in batches, since the program can't read more while its output isn't being read.
+  for batch in 1..=20 {
+    terminal.add("hl".repeat(50).bytes)
+    wait_for(terminal, edit screen, "for {(15 + batch * 100).with_commas()} stitches")
+  }
+
+  terminal.add("uURcc".bytes)
+  wait_for(terminal, edit screen, "for 2004 more than the machine")
   terminal.add("q".bytes)
 
   // Read to the end, since it can't end while the terminal's buffer is full.
