@@ -97,6 +97,13 @@ pub fn Machine.apply(edit self, step: Step) {
   claim if succeeds { @bar == old @bar and @route == old @route + [step] }
   claim if fails { identical(self, old self) }
 
+  // No step loses a stitch, and no free step changes the cloth.
+  claim every span: Span {
+    if (old @sewn).has(span) { @sewn.has(span) }
+  }
+
+  claim if price(step) <= 0 { identical(@sewn, old @sewn) }
+
   if @refusal(step) is some(reason) { fail reason }
 
   match step {
