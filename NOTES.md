@@ -15,3 +15,16 @@ SPEC.md is a short brief, so these were decided here.
 4. I pay for my stitches, pauses and cuts, and for nothing else, at the same prices as the program.
 5. Every design can be sewn, by the rules that I play by, for the cost that the program claims.
 6. A step that's refused changes nothing, and undo gives back exactly the cloth and the cost that I had.
+
+## Other rules
+- The cloth has 19 by 7 holes. Needles are free, no two share a place, and their places and threads are fixed for the whole route.
+- Needles are numbered from the left. A kept route pauses them by number, so adding a needle on the left changes which one it pauses.
+- If a kept route no longer fits the needles, `R` sews it as far as it goes, says why it stopped, and keeps the rest.
+- A new step discards the steps that could have been redone.
+- A stitch costs 1 even if every needle is paused. A pause or a cut is paid for even if it's ended at once, unless it's undone.
+- A stitch outside the design can only be undone. One in the wrong color can also be sewn over.
+- Finishing doesn't lock the cloth, so a player can undo and look for a cheaper route.
+- Looking at the machine's route costs nothing, and doesn't count as finishing.
+- The first two levels never hide a stitch under another color.
+- Threads are labeled with letters from the start if the terminal has no color, or NO_COLOR is set.
+- Backspace also removes a needle or undoes a step, Home and End also undo and redo everything, and Esc leaves the machine's route.
