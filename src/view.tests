@@ -147,10 +147,13 @@ test "all of the help fits, and the key that closes it does nothing else" {
 
 type Typed = Int where 0 <= it < 28
 
-test "no keys break the screen, or win without sewing the design" (typed: List<Typed>) {
+test "no keys break the screen, or win without sewing the design" (
+  typed: List<Typed>,
+  starts_solved: Bool,
+) {
   all_keys = "hjklrygbx<>\r\tc126uURmn[]vt? "
   var player = Player.new()
-  player.types("rllb\r")
+  if starts_solved { player.solves() } else { player.types("rllb\r") }
   for at in typed.first_items(40) {
     screen = player.types(all_keys[at..at + 1])
     game = player.state.game
