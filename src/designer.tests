@@ -36,3 +36,14 @@ test "a design has what its level promises" {
   expect Set.of(made.sewn.values()).size >= 2
   expect joins(made) >= level.joins and (covers(made) > 0) == (level.covers > 0)
 }
+
+// This watches the cloth as it's sewn, where `covers` compares what each needle would sew alone.
+test "the first two levels never sew over another color" (seed: u32) {
+  var rng = random.new(seed)
+  made = invent(edit rng, each(Level.echo, :neighbors))
+  var replay = Machine.new(copy made.bar)
+  for step in made.route {
+    replay.apply(step)
+    expect replay.sewn.all((span, thread) => made.sewn.get(span) == thread)
+  }
+}
