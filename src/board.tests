@@ -1,3 +1,5 @@
+import /test/onlooker
+
 // Returns the stitches of a path from the top left hole.
 fn stitches(thread: Thread, path: [Direction]) -> Cloth {
   var made = Cloth(), at = Hole { column: 0, row: 0 }
@@ -40,4 +42,23 @@ test "each thread is drawn in its own color" {
   top = Board { design: none, sewn }.draw().runs()[0]
   expect top.any(run => run.text == "╺━━━╸" and run.style.color == thread_color(thread))
   expect Thread.all.count(other => thread_color(other) == thread_color(thread)) == 1
+}
+
+test "a hole has the color of most of its thickest lines" {
+  hole = Hole { column: 1, row: 1 }
+  design: Cloth = Map.of(Direction.all, way => (hole.span(way), :green))
+  odd = each(Direction.all)
+  mixed: Cloth =
+    Map.of(Direction.all, way => (hole.span(way), if way == odd { :red } else { :blue }))
+  (sewn, expected) = each(
+    (Cloth(), Thread.green),
+    (Map.of_pairs([(hole.span(odd), Thread.red)]), Thread.red),
+    (mixed, Thread.blue),
+  )
+
+  middle = Board { design, sewn }.draw()
+    .runs()[2]
+    .first_where(run => { run.text.chars.any(char => char is '┼'..='╋') })
+
+  expect onlooker.hue(middle?.style.color else :usual) == expected
 }

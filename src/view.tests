@@ -1,5 +1,7 @@
 // A Session runs the view with no terminal.
+import /test/onlooker { Marker, Sight }
 import ./app { DesignId }
+import ./cloth { Hole }
 import ./level { Level }
 
 type Player { state: App, session: ui.Session }
@@ -11,8 +13,46 @@ fn Player.new(level: Level = :echo, number: Int = 1, size: (Int, Int) = (80, 24)
 // Returns the text on the screen after these keys are typed.
 fn Player.types(edit self, typed: Str) -> ignorable Text {
   @session.send_keys(typed)
+  @screen().text()
+}
+
+fn Player.screen(edit self) -> Frame {
   edit state = @state
-  @session.render((edit provider) => with ui.View = edit provider { show(edit state) }).text()
+  @session.render((edit provider) => with ui.View = edit provider { show(edit state) })
+}
+
+// Reads the screen, and expects it to show the design and the cloth that are judged.
+fn Player.expect_true_screen(edit self) {
+  sight = onlooker.look_at(@screen())
+  game = @state.game
+  made = @state.demo?.tape.machine else game.tape.machine
+  design = game.puzzle.solution.sewn
+  match @state.look {
+    :both => expect sight.design() == design and sight.thick == made.sewn
+    :design => expect sight.thin == design and sight.thick.is_empty()
+    :stitches => expect sight.thin.is_empty() and sight.thick == made.sewn
+  }
+
+  is_threading = game.phase is :threading and @state.demo is none
+  expect sight.cursor
+    == if is_threading { some(Hole { column: game.cursor, row: made.bar.row }) } else { none }
+  expect_needles(sight, made, are_hidden: @state.look is :design or made.sewn == design)
+}
+
+fn expect_needles(sight: Sight, made: Machine, are_hidden: Bool) {
+  var on_cloth = List<Marker>(), on_bar = List<Marker>()
+  for index, needle in made.bar.needles {
+    hole = Hole { column: needle.column + made.shift.dx, row: made.bar.row + made.shift.dy }
+    (thread, is_paused) = (needle.thread, made.paused[index])
+    is_solid = not is_paused and not made.is_lifted
+    on_cloth.push(Marker { text: "{index + 1}", hole, thread, is_solid })
+
+    text = "{index + 1}:{if is_paused { "-" } else { thread.name[..1] }}"
+    on_bar.push(Marker { text, hole: Hole { ..hole, row: 0 }, thread, is_solid: not is_paused })
+  }
+
+  expect sight.needles == if are_hidden { [] } else { on_cloth }
+  expect sight.bar == on_bar
 }
 
 table key_for(direction: Direction) -> Str {
@@ -51,6 +91,24 @@ test "a design of each level can be finished from the keyboard" {
   expect screen.contains("your best {par} · machine {par}")
   expect player.types("u").contains("Cloth  ")
   expect player.types("rcc").contains("for 4 more than the machine")
+}
+
+test "the screen shows the design, the cloth and the needles, at each step of a route" {
+  var player = Player.new(each(Level.all))
+  solution = player.state.game.puzzle.solution
+  player.expect_true_screen()
+  player.types("m")
+  for _ in solution.route {
+    player.expect_true_screen()
+    player.types("l")
+  }
+
+  player.types("m")
+  player.solves()
+  for key in ["", "u", "v", "v", "t"] {
+    player.types(key)
+    player.expect_true_screen()
+  }
 }
 
 test "a cheaper route is said to beat the machine" {
@@ -159,6 +217,7 @@ test "no keys break the screen, or win without sewing the design" (
     game = player.state.game
     expect screen.contains("Every Needle at Once")
     if screen.contains("Finished") { expect game.tape.machine.sewn == game.puzzle.design() }
+    if not player.state.is_help_open { player.expect_true_screen() }
   }
 }
 
