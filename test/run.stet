@@ -1,11 +1,15 @@
 // Types into the built program, PROGRAM, on a terminal of its own, and checks what it draws.
 //
-// It plays the example in README.md, and then a very long route.
+// It plays the example in README.md, and then a very long route. It also reads a design in each
+// thread's color, on terminals with 256 colors and with 16.
 import exec
 import net
 import settings
 import tasks
 import extra/tui
+import /src/level { Level }
+import /src/puzzle { Puzzle }
+import ./onlooker
 
 // Plays the program's output on `screen`, which is a terminal emulator, until that shows `text`.
 fn wait_for(terminal: net.Conn, edit screen: tui.Pane, text: Str) {
@@ -15,7 +19,8 @@ fn wait_for(terminal: net.Conn, edit screen: tui.Pane, text: Str) {
   }
 }
 
-fn main() {
+// Starts a level's first design on the kind of terminal that `term` names, and quits after `play`.
+fn run<E>(level: Level, term: Setting, play: fn(net.Conn, edit tui.Pane) fails E) {
   program = settings.program("PROGRAM") else panic("PROGRAM isn't set")
   options = exec.Start {
     input: :terminal,
@@ -23,11 +28,23 @@ fn main() {
     rows: 24,
     columns: 80,
     input_permit: exec.any_input(),
+    inherits: false,
+    settings: [exec.EnvVar { name: "TERM", value: term }],
   }
 
-  :started(child) = exec.start("{program} echo 1", options) else panic("it didn't start")
+  :started(child) =
+    exec.start("{program} {exec.any_argument(level.name)} 1", options) else panic("it didn't start")
   terminal = Exec.stream(child, :input) else panic("it has no terminal")
   var screen = tui.Pane.new(80, 24, 0)
+  play(terminal, edit screen)
+  terminal.add("q".bytes)
+
+  // Read to the end, since it can't end while the terminal's buffer is full.
+  while tasks.limit_waits(10s, () => terminal.next()) is not none {}
+  if not exec.wait_for_end(child) is :exited(0) { panic("it didn't end cleanly") }
+}
+
+fn play_the_example(terminal: net.Conn, edit screen: tui.Pane) {
   wait_for(terminal, edit screen, "level 1: echo · design 1")
   terminal.add("kyhhhhhhhrllllllllllllllg\r".bytes)
   wait_for(terminal, edit screen, "45 to sew")
@@ -42,9 +59,31 @@ fn main() {
 
   terminal.add("uURcc".bytes)
   wait_for(terminal, edit screen, "for 2004 more than the machine")
-  terminal.add("q".bytes)
+}
 
-  // Read to the end, since it can't end while the terminal's buffer is full.
-  while tasks.limit_waits(10s, () => terminal.next()) is not none {}
-  if not exec.wait_for_end(child) is :exited(0) { panic("it didn't end cleanly") }
+// Reads the design back, and then a stitch and a needle in each color.
+fn check_colors(terminal: net.Conn, edit screen: tui.Pane, level: Level) {
+  puzzle = Puzzle.new(level, 1)
+  wait_for(terminal, edit screen, "q quit")
+  if onlooker.look_at(screen.frame(0)).thin != puzzle.design() { panic("the design is misprinted") }
+
+  terminal.add("rllyllgllb\rl".bytes)
+  wait_for(terminal, edit screen, "for 1 stitch,")
+  sight = onlooker.look_at(screen.frame(0))
+  if sight.thick.values() != [:red, :yellow, :green, :blue] { panic("a stitch is miscolored") }
+  if sight.needles.filter_map(needle => needle.thread) != sight.thick.values() {
+    panic("a needle is miscolored")
+  }
+}
+
+fn main() {
+  run(:echo, "xterm-256color", (terminal, edit screen) => play_the_example(terminal, edit screen))
+
+  // Between them, these two designs have all four threads.
+  terms: List<Setting> = ["xterm-256color", "xterm"]
+  for term in terms {
+    for level in [Level.echo, :leap] {
+      run(level, term, (terminal, edit screen) => check_colors(terminal, edit screen, level))
+    }
+  }
 }
