@@ -1,0 +1,122 @@
+// These tests follow the keys in README.md and NOTES.md, and look at what the player ends up with.
+import ./app { DesignId }
+import ./machine { Step }
+
+const left = Step.stitch(:left)
+const right = Step.stitch(:right)
+const up = Step.stitch(:up)
+const down = Step.stitch(:down)
+
+// Returns the first design after these characters are typed, and then `last`. A line break is
+// Enter.
+fn after(typed: Str, last: [Key] = []) -> App {
+  var state = App.new(DesignId { level: :echo, number: 1 })
+  for char in typed.chars {
+    press(edit state, if char == '\n' { :enter } else { :char(char) })
+  }
+
+  for key in last { press(edit state, key) }
+  state
+}
+
+fn App.needles(self) -> Text {
+  @game.tape.machine.bar.needles.map(needle => "{needle.column} {needle.thread.name}").join(", ")
+}
+
+fn App.route(self) -> read List<Step> { @game.tape.machine.route }
+
+test "the cursor moves along the bar, and the bar moves up and down" {
+  (typed, column, row) = each(("", 9, 3), ("h", 8, 3), ("l", 10, 3), ("k", 9, 2), ("j", 9, 4))
+  state = after("r" + typed)
+  expect state.game.cursor == column and state.game.tape.machine.bar.row == row
+  expect state.needles() == "9 red"
+}
+
+test "each letter puts a needle at the cursor, and x removes that one" {
+  expect after("rlylglb").needles() == "9 red, 10 yellow, 11 green, 12 blue"
+  expect after("rlylghx").needles() == "9 red, 11 green"
+}
+
+test "< slides the needles to the left, and > to the right" {
+  expect after("rllb<").needles() == "8 red, 10 blue"
+  expect after("rllb>").needles() == "10 red, 12 blue"
+  expect after("rllb<<").game.cursor == 11
+}
+
+test "each direction has its stitch" { expect after("r\nhjkl").route() == [left, down, up, right] }
+
+test "each digit pauses its needle, and resumes it" {
+  index = each(0..6)
+  expect after("rlrlrlrlrlr\n{index + 1}{index + 1}").route() == [:pause(index), :resume(index)]
+}
+
+test "u and r wind one step, and U and R wind all of them" {
+  expect after("r\nlkhu").route() == [right, up]
+  expect after("r\nlkhU").route().is_empty()
+  expect after("r\nlkhUr").route() == [right]
+  expect after("r\nlkhUR").route() == [right, up, left]
+  expect after("r\nlkhuuR").route() == [right, up, left]
+}
+
+test "Tab goes back to the needles, and R sews the whole kept route with them" {
+  threading = after("r\nlkhu", [:tab])
+  expect threading.game.phase == :threading and threading.route().is_empty()
+
+  state = after("r\nlkhu", [:tab, :char('b'), :char('<'), :enter, :char('R')])
+  expect state.needles() == "8 blue" and state.route() == [right, up, left]
+}
+
+const sewing = "rllb\nlkhhuu"
+const watching = "rllb\nlmll"
+
+test "a key's other name does the same" {
+  (typed, other, usual): (Str, Key, Str) = each(
+    (each("rllb", sewing, watching), Key.left, "h"),
+    (each("rllb", sewing, watching), Key.right, "l"),
+    (each("rllb", sewing), Key.up, "k"),
+    (each("rllb", sewing), Key.down, "j"),
+    ("rllb", Key.char(','), "<"),
+    ("rllb", Key.char('.'), ">"),
+    ("rllb", each(Key.backspace, :delete), "x"),
+    ("rllb", Key.tab, "\n"),
+    (sewing, Key.char(' '), "c"),
+    (sewing, Key.backspace, "u"),
+    (sewing, Key.home, "U"),
+    (sewing, Key.end, "R"),
+    (watching, Key.char(' '), "\n"),
+    (watching, Key.escape, "m"),
+  )
+
+  expect after(typed, [other]) == after(typed + usual) and after(typed + usual) != after(typed)
+}
+
+test "any other key does nothing" {
+  (typed, used) = each(("rllb", "hjklrygbx<>,."), (sewing, "hjkl123456c urUR"), (watching, "hl "))
+
+  before = after(typed)
+  var unused: List<Key> = [:page_up, :page_down, :insert, :function(1), :char('é')]
+  for code in u8(' ')..=u8('~') {
+    if not used.has(code) and not "np[]vt?m".has(code) { unused.push(:char(Char(code))) }
+  }
+
+  for key in unused {
+    var state = copy before
+    press(edit state, key)
+    expect state == before
+  }
+}
+
+test "the keys for any time work in each phase, and leave the work alone" {
+  typed = each("rllb", sewing, watching)
+  before = after(typed)
+  expect after(typed + "nnp").id == DesignId { level: :echo, number: 2 }
+  expect after(typed + "]][").id == DesignId { level: :neighbors, number: 1 }
+  expect ["v", "vv", "vvv"].map(more => after(typed + more).look) == [:design, :stitches, :both]
+  expect after(typed + "t").has_letters and after(typed + "?").is_help_open
+  expect after(typed + each("np", "][", "v", "t", "?x", "m")).game == before.game
+}
+
+test "stepping through the machine's route stops it playing" {
+  expect after("m ").demo?.is_playing == true
+  expect after(each("m  ", "m l", "m h")).demo?.is_playing == false
+}
