@@ -50,7 +50,7 @@ spec fn stays_on_cloth(setup: Bar, route: [Step]) -> Bool {
 }
 
 // Whether `step` may come next.
-spec fn allows(setup: Bar, route: [Step], step: Step) -> Bool {
+pub spec fn allows(setup: Bar, route: [Step], step: Step) -> Bool {
   match step {
     :stitch(_) => not is_lifted_after(route) and stays_on_cloth(setup, route + [step])
     :travel(_) => is_lifted_after(route) and stays_on_cloth(setup, route + [step])
@@ -68,7 +68,7 @@ pub spec fn is_legal(setup: Bar, route: [Step]) -> Bool {
   is_legal(setup, before) and allows(setup, before, last)
 }
 
-proof fn legal_from_the_start(setup: Bar, route: [Step], size: Int) {
+pub proof fn legal_from_the_start(setup: Bar, route: [Step], size: Int) {
   require 0 <= size <= route.size
   claim if is_legal(setup, route) { is_legal(setup, route[..size]) }
 
