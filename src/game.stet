@@ -1,6 +1,8 @@
 // The player's work on one puzzle. First the needles are set, and then the route is sewn.
+part game_rules
+
 import ./bar { Bar, Column }
-import ./cloth { Direction, Thread }
+import ./cloth { Direction, Span, Thread }
 import ./machine { Machine, NeedleIndex, Step }
 import ./puzzle { Puzzle, Verdict }
 import ./tape { Tape }
@@ -33,8 +35,20 @@ pub type Game {
   // The lowest cost at which the player has finished.
   pub readonly best: Int? = none,
 }
+  claim every method { identical(@puzzle, old @puzzle) }
+
+  // A best cost is never lost or raised, and a new one is that of a finished cloth.
+  claim every pub method {
+    if old @best is some(earlier) { @best is some(cost) and cost <= earlier }
+  }
+
+  claim every pub method {
+    @best == old @best or (@is_finished() and @best == @tape.machine.cost())
+  }
 
 pub fn Game.new(take puzzle: Puzzle) -> Game {
+  claim identical(result.puzzle, old puzzle) and not result.has_work()
+
   Game { puzzle, tape: Tape.new(Machine.new(Bar.new(cloth.rows / 2))) }
 }
 
@@ -46,6 +60,32 @@ pub fn Game.verdict(self) -> Verdict { @puzzle.judge(@tape.machine) }
 
 // Returns the reason if the action is refused.
 pub fn Game.act(edit self, action: Action) -> Text? {
+  claim (result is none) == (old self).accepts(action)
+  claim if result is none {
+    @has_needles_after(old self, action)
+      and @tape.machine.route.size == (old self).steps_sewn_after(action)
+      and @cursor == (old self).cursor_after(action)
+      and @phase == (old self).phase_after(action)
+  }
+
+  // Only a new step changes the kept route, and it comes after the steps that are sewn.
+  claim if result is none and (old self).step_for(action) is some(step) {
+    @tape.kept() == old @tape.machine.route + [step]
+  } else {
+    @tape.kept() == (old @tape).kept()
+  }
+
+  // A refusal changes nothing, but `redo_all` keeps the steps that came before the refused one.
+  claim if result is not none {
+    @phase == old @phase
+      and @cursor == old @cursor
+      and @tape.machine.bar == old @tape.machine.bar
+      and if action is :redo_all { @tape.is_stuck() } else { identical(@tape, old @tape) }
+  }
+
+  // Every finish counts toward the best cost.
+  claim if @is_finished() { @best is some(cost) and cost <= @tape.machine.cost() }
+
   var refusal: Text? = none
   @perform(action) catch e {
     refusal = match e {

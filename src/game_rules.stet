@@ -1,0 +1,76 @@
+part of game
+
+// What each action does, said without the game's code. Only claims use these.
+
+// Whether the player has anything here that they would miss.
+pub spec fn Game.has_work(self) -> Bool {
+  @tape.machine.bar.needles.size > 0 or @tape.kept().size > 0 or @best is not none
+}
+
+spec fn Game.is_finished(self) -> Bool {
+  every span: Span {
+    @tape.machine.sewn.get(span) == @puzzle.solution.sewn.get(span)
+  }
+}
+
+// The new step that `action` asks for, if it asks for one.
+spec fn Game.step_for(self, action: Action) -> Step? {
+  match action {
+    :move_bar(way) => if @tape.machine.is_lifted { :travel(way) } else { :stitch(way) }
+    :toggle_pause(index) => if @tape.machine.paused[index] { :resume(index) } else { :pause(index) }
+    :toggle_cut => if @tape.machine.is_lifted { :lower } else { :cut }
+    else => none
+  }
+}
+
+spec fn Game.accepts(self, action: Action) -> Bool {
+  setup = @tape.machine.bar
+  if @step_for(action) is some(step) { return machine.allows(setup, @tape.machine.route, step) }
+  match action {
+    :move_cursor(:left) => @cursor > 0
+    :move_cursor(:right) => @cursor < cloth.columns - 1
+    :move_cursor(way) | :slide_bar(way) => setup.can_slide(way)
+    :put_needle(_) => setup.has_room_at(@cursor)
+    :start_sewing => setup.needles.size > 0
+    :redo => not @tape.is_stuck()
+    :redo_all => @tape.fits()
+    else => true
+  }
+}
+
+// Whether the needles are as they should be once `action` has been accepted.
+spec fn Game.has_needles_after(self, before: Game, action: Action) -> Bool {
+  (setup, earlier) = (@tape.machine.bar, before.tape.machine.bar)
+  match action {
+    :move_cursor(:left) | :move_cursor(:right) => setup == earlier
+    :move_cursor(way) | :slide_bar(way) => setup.is_slid(earlier, way)
+    :put_needle(thread) => setup.is_changed_at(earlier, before.cursor, thread)
+    :remove_needle => setup.is_changed_at(earlier, before.cursor, none)
+    else => setup == earlier
+  }
+}
+
+// How many steps of the kept route are sewn once `action` has been accepted.
+spec fn Game.steps_sewn_after(self, action: Action) -> Int {
+  (sewn, kept) = (@tape.machine.route.size, @tape.kept().size)
+  match action {
+    :move_bar(_) | :toggle_pause(_) | :toggle_cut => sewn + 1
+    :undo => max(sewn - 1, 0)
+    :redo => min(sewn + 1, kept)
+    :redo_all => kept
+    :move_cursor(:left) | :move_cursor(:right) | :start_sewing => sewn
+    :move_cursor(_) | :slide_bar(_) | :put_needle(_) | :remove_needle | :undo_all | :rethread => 0
+  }
+}
+
+spec fn Game.cursor_after(self, action: Action) -> Int {
+  if action is :move_cursor(way) { @cursor + way.dx } else { @cursor }
+}
+
+spec fn Game.phase_after(self, action: Action) -> Phase {
+  match action {
+    :start_sewing => :sewing
+    :rethread => :threading
+    else => @phase
+  }
+}
