@@ -22,12 +22,39 @@ pub type App {
   // Why the last key was refused.
   pub notice: Text? = none,
 }
+  claim not @shelf.has(@id)
+
+  // Each game has the design that its level and number name.
+  claim identical(@game.puzzle, Puzzle.new(@id.level, @id.number))
+  claim every id, game in @shelf { identical(game.puzzle, Puzzle.new(id.level, id.number)) }
+
+// The player's work on a design, whether it's the open one or not.
+spec fn App.work_on(self, id: DesignId) -> Game? {
+  found = if id == @id { some(@game) } else { @shelf.get(id) }
+  if found is some(game) and game.has_work() { found } else { none }
+}
+
+// Whether the work on every design is just as it was in `before`.
+pub spec fn App.has_work_of(self, before: App) -> Bool {
+  every id: DesignId { identical(@work_on(id), before.work_on(id)) }
+}
+
+// The same, but for the design that was open.
+pub spec fn App.has_other_work_of(self, before: App) -> Bool {
+  every id: DesignId {
+    id == before.id or identical(@work_on(id), before.work_on(id))
+  }
+}
 
 fn DesignId.new_game(self) -> Game { Game.new(Puzzle.new(@level, @number)) }
 
 pub fn App.new(id: DesignId) -> App { App { id, game: id.new_game() } }
 
-pub fn App.act(edit self, action: Action) { @notice = @game.act(action) }
+pub fn App.act(edit self, action: Action) {
+  claim @id == old @id and @has_other_work_of(old self)
+
+  @notice = @game.act(action)
+}
 
 pub fn App.change_look(edit self) { @look = Look.all[(Int(@look) + 1) % Look.all.size] }
 
@@ -52,6 +79,8 @@ pub fn App.change_level(edit self, offset: Int) {
 }
 
 fn App.open(edit self, id: DesignId) {
+  claim @id == id and @has_work_of(old self)
+
   if @game.is_started() { @shelf[@id] = @game }
   @game = @shelf.swap_remove(id) else id.new_game()
   @id = id

@@ -53,7 +53,10 @@ pub fn Game.new(take puzzle: Puzzle) -> Game {
 }
 
 pub fn Game.is_started(self) -> Bool {
-  not @tape.machine.bar.needles.is_empty() or not @tape.undone.is_empty() or @best is not none
+  claim result == @has_work()
+
+  has_route = not @tape.machine.route.is_empty() or not @tape.undone.is_empty()
+  not @tape.machine.bar.needles.is_empty() or has_route or @best is not none
 }
 
 pub fn Game.verdict(self) -> Verdict { @puzzle.judge(@tape.machine) }

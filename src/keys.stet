@@ -41,6 +41,16 @@ fn sewing_action(key: Key) -> Action? {
 }
 
 pub fn press(edit state: App, key: Key) {
+  // No key touches the work on another design.
+  claim state.has_other_work_of(old state)
+
+  // Moving between designs and looking at things lose no work, and earn nothing.
+  claim if key is :char('n' | 'p' | ']' | '[' | 'v' | 't' | '?' | 'm') | :escape {
+    state.has_work_of(old state)
+  }
+
+  claim if old state.is_help_open or old state.demo is not none { state.has_work_of(old state) }
+
   state.notice = none
   if state.is_help_open {
     state.is_help_open = false

@@ -7,15 +7,16 @@ const right = Step.stitch(:right)
 const up = Step.stitch(:up)
 const down = Step.stitch(:down)
 
-// Returns the first design after these characters are typed, and then `last`. A line break is
-// Enter.
+table key_for(char: Char) -> Key {
+  '\n' => :enter
+  '\t' => :tab
+  else => :char(char)
+}
+
+// Returns the first design after these characters are typed, and then `last`.
 fn after(typed: Str, last: [Key] = []) -> App {
   var state = App.new(DesignId { level: :echo, number: 1 })
-  for char in typed.chars {
-    press(edit state, if char == '\n' { :enter } else { :char(char) })
-  }
-
-  for key in last { press(edit state, key) }
+  for key in typed.char_list().map(char => key_for(char)) + last { press(edit state, key) }
   state
 }
 
@@ -59,10 +60,10 @@ test "u and r wind one step, and U and R wind all of them" {
 }
 
 test "Tab goes back to the needles, and R sews the whole kept route with them" {
-  threading = after("r\nlkhu", [:tab])
+  threading = after("r\nlkhu\t")
   expect threading.game.phase == :threading and threading.route().is_empty()
 
-  state = after("r\nlkhu", [:tab, :char('b'), :char('<'), :enter, :char('R')])
+  state = after("r\nlkhu\tb<\nR")
   expect state.needles() == "8 blue" and state.route() == [right, up, left]
 }
 
@@ -119,4 +120,20 @@ test "the keys for any time work in each phase, and leave the work alone" {
 test "stepping through the machine's route stops it playing" {
   expect after("m ").demo?.is_playing == true
   expect after(each("m  ", "m l", "m h")).demo?.is_playing == false
+}
+
+// The keys that finish the first design, as in README.md.
+const solving = "kyhhhhhhhrllllllllllllllg\nkkljjhjhjjjhkkl"
+
+test "a kept route is still there after a look at another design, even with an empty bar" {
+  away = each("np", "][")
+  state = after("r\nlk\tx{away}b\nR")
+  expect state.needles() == "9 blue" and state.route() == [right, up]
+}
+
+test "needles with no route are kept too, and so is a best cost" {
+  expect after("rnp").needles() == "9 red"
+
+  state = after(solving + "\txhhhhhhhxhhhhhhhxnp")
+  expect state.needles() == "" and state.game.best == 15
 }
