@@ -4,8 +4,16 @@ import ./puzzle { Puzzle }
 import ./tape { Tape }
 
 pub type Demo { pub readonly tape: Tape, pub readonly is_playing: Bool = false }
+  // It stays on the needles and the route that it started with, and no step of that is refused.
+  claim @tape.fits()
+  claim every method {
+    @tape.machine.bar == old @tape.machine.bar and @tape.kept() == (old @tape).kept()
+  }
 
 pub fn Demo.new(puzzle: Puzzle) -> Demo {
+  claim result.tape.machine.bar == puzzle.solution.bar
+  claim result.tape.kept() == puzzle.solution.route and result.tape.machine.route.is_empty()
+
   var tape = Tape.new(puzzle.solution)
   tape.rewind()
   Demo { tape }
@@ -13,6 +21,9 @@ pub fn Demo.new(puzzle: Puzzle) -> Demo {
 
 // Takes the next step, and stops playing at the end.
 pub fn Demo.advance(edit self) {
+  claim never panics
+  claim @tape.machine.route.size == min((old @tape.machine.route).size + 1, @tape.kept().size)
+
   @tape.redo() catch _ { panic("the machine has sewn this route before") }
   if @tape.undone.is_empty() { @is_playing = false }
 }

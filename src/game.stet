@@ -63,6 +63,8 @@ pub fn Game.verdict(self) -> Verdict { @puzzle.judge(@tape.machine) }
 
 // Returns the reason if the action is refused.
 pub fn Game.act(edit self, action: Action) -> Text? {
+  claim never panics
+  claim terminates
   claim (result is none) == (old self).accepts(action)
   claim if result is none {
     @has_needles_after(old self, action)

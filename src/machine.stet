@@ -166,6 +166,7 @@ pub fn sew(setup: Bar, route: [Step]) -> Machine {
 // Unpicks the last step, and returns it. The cloth keeps nothing of what a stitch covered, so the
 // rest of the route is sewn again.
 pub fn Machine.undo(edit self) -> Step? {
+  claim never panics
   claim result == (old @route).last() and @bar == old @bar
   claim @route == (old @route)[..max((old @route).size - 1, 0)]
 
