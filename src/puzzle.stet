@@ -29,6 +29,9 @@ pub fn Puzzle.judge(self, attempt: Machine) -> Verdict {
     == every span: Span { attempt.sewn.get(span) == @solution.sewn.get(span) }
   claim if result is :finished(over_par) { over_par == attempt.cost() - @solution.cost() }
 
+  // A player who hasn't finished is always told of something to mend.
+  claim if result is :unfinished(faults) { faults.missing + faults.miscolored + faults.stray > 0 }
+
   if cloth.looks_like(attempt.sewn, @design()) {
     :finished(attempt.cost() - @par())
   } else {
