@@ -44,6 +44,15 @@ test "the arguments choose the first design" {
   expect main() == 0 and Stdout.out.contains("level 5: leap · design 42")
 }
 
+test "with no arguments, it's a random design at the first level" {
+  run_as_written()
+  (drawn, number) = each((0, 1), (998, 999))
+  Random.below.answer_next(drawn)
+  Stdin.after(1s, "q")
+  expect main() == 0 and Stdout.out.contains("level 1: echo · design {number}")
+  expect Random.below.calls.size == 1
+}
+
 test "a design or a level that doesn't exist is refused" {
   Env.arguments = each(["echo", "0"], ["hard", "1"])
   expect main() == 2
@@ -51,9 +60,10 @@ test "a design or a level that doesn't exist is refused" {
 
 test "threads are labeled from the start if there's no color" {
   run_as_written()
-  has_color = each(true, false)
-  Env.vars["TERM"] = "xterm-256color"
-  if not has_color { Env.vars["NO_COLOR"] = "1" }
+  (term, is_forbidden) = each(("xterm-256color", false), ("xterm-256color", true), ("dumb", false))
+  has_color = term != "dumb" and not is_forbidden
+  Env.vars["TERM"] = term
+  if is_forbidden { Env.vars["NO_COLOR"] = "1" }
   Env.arguments = ["echo", "1"]
   Stdin.after(1s, "q")
   expect main() == 0

@@ -1,8 +1,11 @@
 // A Session runs the view with no terminal.
 import /test/onlooker { Marker, Sight }
 import ./app { DesignId }
+import ./bar { Bar }
 import ./cloth { Hole }
+import ./game { Action }
 import ./level { Level }
+import ./puzzle { Puzzle }
 
 type Player { state: App, session: ui.Session }
 
@@ -19,6 +22,13 @@ fn Player.types(edit self, typed: Str) -> ignorable Text {
 fn Player.screen(edit self) -> Frame {
   edit state = @state
   @session.render((edit provider) => with ui.View = edit provider { show(edit state) })
+}
+
+fn Player.waits(edit self, steps: Int) {
+  for _ in 0..steps {
+    @session.advance(demo_step_time)
+    @types("")
+  }
 }
 
 // Reads the screen, and expects it to show the design and the cloth that are judged.
@@ -115,6 +125,36 @@ test "a cheaper route is said to beat the machine" {
   expect comparison(-2) == "Finished, and you beat the machine by 2! Press n for another design."
 }
 
+test "the scores are the player's best and the machine's, whichever is lower" {
+  var player = Player.new()
+  player.types("kyhhhhhhhrllllllllllllllg\r")
+  expect player.types("cckkljjhjhjjjhkkl").contains("your best 19 · machine 15")
+
+  // Two needles can sew in one stitch what this machine took two for.
+  var setup = Bar.new(3)
+  setup.put(9, :red)
+  var game = Game.new(Puzzle { solution: machine.sew(setup, [:stitch(:right), :stitch(:right)]) })
+  expect scores(game) == "machine 2"
+  for action in [
+    Action.put_needle(:red),
+    :move_cursor(:right),
+    :put_needle(:red),
+    :start_sewing,
+    :move_bar(:right),
+  ] {
+    expect game.act(action) is none
+  }
+
+  expect scores(game) == "your best 1 · machine 2"
+  expect comparison(-1).contains("beat the machine by 1!") and comparison(1).contains("for 1 more")
+}
+
+test progress {
+  Faults { missing: 5, miscolored: 0, stray: 0 } => "Cloth  5 to sew"
+  Faults { missing: 0, miscolored: 1, stray: 0 } => "Cloth  0 to sew, 1 to sew over (!)"
+  Faults { missing: 2, miscolored: 0, stray: 1 } => "Cloth  2 to sew, 1 to undo (×)"
+}
+
 test "the count of faults fits on its line" {
   line = progress(Faults { missing: 100, miscolored: 100, stray: 100 })
   expect line == "Cloth  100 to sew, 100 to sew over (!), 100 to undo (×)"
@@ -125,6 +165,42 @@ test "the route and its bill are shown" {
   screen = player.types("rllb\rlk2h2cjcl")
   expect screen.contains("Route  →↑-2←+2(↓)→")
   expect screen.contains("Cost   10 for 4 stitches, 1 pause, 1 cut")
+}
+
+test "a pause or a cut is on the bill before it's ended" {
+  var player = Player.new()
+  expect player.types("rllb\r12c").contains("Cost   8 for 0 stitches, 2 pauses, 1 cut")
+}
+
+test "the steps that can be redone follow the route, faintly" {
+  var player = Player.new()
+  expect player.types("r\rlkhjuu").contains("Route  →↑←↓\n")
+  runs = player.screen().runs().flat_map(row => row)
+  expect runs.any(run => run.text == "→↑" and run.style.bold)
+  expect runs.any(run => run.text == "←↓" and run.style.dim)
+}
+
+test "the status and the keys that are offered suit the moment" {
+  (typed, status_line, key_hint) = each(
+    ("", "Put each needle on the hole", "Enter sew"),
+    ("rlrlrlrlrlrlr", "The bar holds six needles at most", "x remove"),
+    ("kkkk", "The bar is against the frame", "< > slide all"),
+    ("r\r", "45 to sew", "1-6 pause"),
+    ("r\rc", "The threads are cut", "c cut"),
+    ("r\rl\t\r", "press R to sew your last one", "r redo"),
+    ("m", "the machine's own route", "Space play or stop"),
+  )
+
+  var player = Player.new()
+  screen = player.types(typed)
+  expect screen.contains(status_line) and screen.contains(key_hint)
+}
+
+test "each level has its own advice" {
+  chosen = each(Level.all)
+  var player = Player.new(chosen)
+  screen = player.types("")
+  expect Level.all.all(other => screen.contains(level.advice(other)) == (other == chosen))
 }
 
 test "a long route shows its end" {
@@ -164,14 +240,21 @@ test "the machine's route is shown a step at a time, and earns the player nothin
   expect player.types("lllh").contains("Cost   2 for")
 
   player.types(" ")
-  for _ in player.state.game.puzzle.solution.route {
-    player.session.advance(demo_step_time)
-    player.types("")
-  }
-
+  player.waits(player.state.game.puzzle.solution.route.size)
   expect player.state.demo?.tape.machine == player.state.game.puzzle.solution
   expect player.types(" ").contains("Cost   0 for")
   expect player.types("m") == before
+}
+
+test "the machine's route isn't given away until it's played, and then it stops at the end" {
+  var player = Player.new()
+  player.types("m")
+  player.waits(20)
+  expect player.types("").contains("Route\n Cost   0 for")
+
+  player.types(" ")
+  player.waits(20)
+  expect player.types("").contains("Cost   15 for") and player.state.demo?.is_playing == false
 }
 
 test "the next design's route isn't given away" {
@@ -193,6 +276,30 @@ test "t turns the letters on and off" {
   thread = player.state.game.puzzle.solution.bar.needles[0].thread
   expect player.types("t").contains("│{thread.letter}")
   expect not player.types("t").contains("│{thread.letter}")
+}
+
+test "letters label the design or the stitches when they're seen alone" {
+  var player = Player.new(:sampler)
+  player.types("rlylglb\rlkt")
+  design = player.state.game.puzzle.solution.sewn
+  for shown in [copy design, copy player.state.game.tape.machine.sewn] {
+    player.types("v")
+    labels = onlooker.look_at(player.screen()).labels
+    expect labels.size == shown.size
+    expect shown.all((span, thread) => labels.get(span) == thread.name[..1])
+  }
+}
+
+test "the help has the prices that are charged" {
+  prices = help.text().lines().filter_map(line => line.cut_text(" costs ").1)
+  expect prices == ["1", "2", "4"]
+}
+
+test "a key with Ctrl does nothing" {
+  var player = Player.new()
+  before = player.types("r\r")
+  player.session.send_event(:key(:char('j'), :ctrl))
+  expect player.types("") == before
 }
 
 test "all of the help fits, and the key that closes it does nothing else" {
@@ -226,6 +333,12 @@ test "a small terminal is told what's needed, and q still quits" {
   expect player.types("").contains("79 by 24")
   player.types("q")
   expect player.session.has_quit()
+}
+
+test "79 by 24 is just enough" {
+  var enough = Player.new(size: (79, 24)), short = Player.new(size: each((78, 24), (79, 23)))
+  expect enough.types("").contains("q quit") and short.types("").contains("79 by 24")
+  enough.expect_true_screen()
 }
 
 test "a screen of any size can be drawn" (columns: u8, rows: u8) {

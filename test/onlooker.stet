@@ -81,6 +81,7 @@ fn Sight.add_span(edit self, span: Span, cells: [Cell]) {
     }
 
     thread = hue(cell.style.color) else panic("the line at {span} has no thread's color")
+    if channels(cell.style.background) != [0, 0, 0] { panic("the cloth has a color at {span}") }
     if cell.char is '─' | '│' { @thin[span] = thread } else { @thick[span] = thread }
   }
 }
