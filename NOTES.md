@@ -15,6 +15,9 @@ SPEC.md is a short brief, so these were decided here.
 4. I pay for my stitches, pauses and cuts, and for nothing else, at the same prices as the program.
 5. Every design can be sewn, by the rules that I play by, for the cost that the program claims.
 6. A step that's refused changes nothing, and undo gives back exactly the cloth and the cost that I had.
+7. The screen shows the design and the cloth that are judged, each line and needle in its thread's color.
+8. A level and a number name the same design every time, in later versions too.
+9. I don't lose my needles, my kept route or my best cost by looking at something else.
 
 ## Other rules
 - The cloth has 19 by 7 holes. Needles are free, no two share a place, and their places and threads are fixed for the whole route.
@@ -24,7 +27,9 @@ SPEC.md is a short brief, so these were decided here.
 - A stitch costs 1 even if every needle is paused. A pause or a cut is paid for even if it's ended at once, unless it's undone.
 - A stitch outside the design can only be undone. One in the wrong color can also be sewn over.
 - Finishing doesn't lock the cloth, so a player can undo and look for a cheaper route.
+- A finish counts toward the best cost only if a key leaves the cloth finished, so not if `R` sews on past it.
+- A design with no needles, no kept route and no best cost isn't kept, so its cursor and bar start in the middle again.
 - Looking at the machine's route costs nothing, and doesn't count as finishing.
 - The first two levels never hide a stitch under another color.
 - Threads are labeled with letters from the start if the terminal has no color, or NO_COLOR is set.
-- Backspace also removes a needle or undoes a step, Home and End also undo and redo everything, and Esc leaves the machine's route.
+- Backspace also removes a needle or undoes a step, Delete also removes a needle, `,` and `.` also slide the needles, and Tab also starts sewing. Home and End also undo and redo everything. Enter also plays the machine's route, and Esc leaves it.
