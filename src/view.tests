@@ -345,3 +345,16 @@ test "a screen of any size can be drawn" (columns: u8, rows: u8) {
   var player = Player.new(size: (Int(columns), Int(rows)))
   player.types("r\rl")
 }
+
+fn Player.resizes(edit self, size: (Int, Int)) -> ignorable Text {
+  @session.resize(size)
+  @types("")
+}
+
+test "q quits from a small terminal, even if the help was open" {
+  var player = Player.new()
+  player.types("?")
+  expect player.resizes((60, 20)).contains("q to quit")
+  player.types("q")
+  expect player.session.has_quit()
+}
