@@ -310,13 +310,14 @@ test "all of the help fits, and the key that closes it does nothing else" {
   expect player.types(each("r", "q")) == before and not player.session.has_quit()
 }
 
+const all_keys = "hjklrygbx<>\r\tc126uURmn[]vt? "
+
 type Typed = Int where 0 <= it < 28
 
 test "no keys break the screen, or win without sewing the design" (
   typed: List<Typed>,
   starts_solved: Bool,
 ) {
-  all_keys = "hjklrygbx<>\r\tc126uURmn[]vt? "
   var player = Player.new()
   if starts_solved { player.solves() } else { player.types("rllb\r") }
   for at in typed.first_items(40) {
@@ -357,4 +358,34 @@ test "q quits from a small terminal, even if the help was open" {
   expect player.resizes((60, 20)).contains("q to quit")
   player.types("q")
   expect player.session.has_quit()
+}
+
+// Something that a player may do, besides quitting.
+type Happening = key(Typed) | help | resize(is_wide: Bool, is_tall: Bool) | wait
+
+fn Player.goes_through(edit self, happening: Happening) {
+  match happening {
+    :key(at) => @types(all_keys[at..at + 1])
+    :help => @types("?")
+    :resize(is_wide, is_tall) =>
+      @resizes((if is_wide { 79 } else { 78 }, if is_tall { 24 } else { 23 }))
+    :wait => @waits(1)
+  }
+}
+
+// Returns a player who is setting needles, has steps to redo, or is watching the machine.
+fn each_busy_player() -> Player {
+  var player = Player.new()
+  player.types(each("rllb", "rllb\rlkhuu", "m "))
+  player
+}
+
+test "q quits exactly when the screen says that it does" (happenings: List<Happening>) {
+  var player = each_busy_player()
+  for happening in happenings.first_items(12) { player.goes_through(happening) }
+
+  screen = player.types("").words().list().join(" ")
+  expect not player.session.has_quit()
+  player.types("q")
+  expect player.session.has_quit() == (screen.contains("q quit") or screen.contains("q to quit"))
 }
