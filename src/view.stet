@@ -25,20 +25,22 @@ const aside = Style { color: :cyan, bold: true }
 const warning = Style { color: :red, bold: true }
 
 pub fn show(edit state: App) {
-  // On the help page, q only closes that page.
-  if not state.is_help_open and ui.is_pressed(:char('q')) { ui.quit() }
-  ui.on_event(event => {
-    :key(key, :plain) = event else return false
-    keys.press(edit state, key)
-    true
-  })
-
   if edit state.demo is some(shown) and shown.is_playing and ui.every("demo", demo_step_time) {
     shown.advance()
   }
 
   ui.with_size((columns, rows) => {
-    if columns < page_width or rows < page_height {
+    is_too_small = columns < page_width or rows < page_height
+
+    // On the help page, q only closes that page.
+    if (is_too_small or not state.is_help_open) and ui.is_pressed(:char('q')) { ui.quit() }
+    ui.on_event(event => {
+      :key(key, :plain) = event else return false
+      keys.press(edit state, key)
+      true
+    })
+
+    if is_too_small {
       ui.text(
         "The cloth needs a terminal of {page_width} by {page_height}. Enlarge it, or press q to quit."
       )
