@@ -389,3 +389,11 @@ test "q quits exactly when the screen says that it does" (happenings: List<Happe
   player.types("q")
   expect player.session.has_quit() == (screen.contains("q quit") or screen.contains("q to quit"))
 }
+
+test "a key in a small terminal doesn't sew, or discard the kept route" {
+  var player = Player.new()
+  before = player.types("r\rlkhuu")
+  player.resizes((60, 20))
+  player.types("j")
+  expect player.resizes((80, 24)) == before
+}
