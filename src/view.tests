@@ -397,3 +397,19 @@ test "a key in a small terminal doesn't sew, or discard the kept route" {
   player.types("j")
   expect player.resizes((80, 24)) == before
 }
+
+test "keys count exactly while the page fits, and resizing changes nothing" (
+  happenings: List<Happening>,
+) {
+  var player = each_busy_player()
+
+  // This player's terminal always fits, and gets only the keys that the other could see.
+  var steady = Player { state: copy player.state, session: ui.Session.new((80, 24)) }
+  for happening in happenings.first_items(12) {
+    if happening is :wait { continue }
+    is_page_shown = player.types("").contains("Every Needle at Once")
+    if is_page_shown and happening is not :resize(_, _) { steady.goes_through(happening) }
+    player.goes_through(happening)
+    expect player.state == steady.state
+  }
+}
