@@ -30,21 +30,10 @@ pub fn show(edit state: App) {
   }
 
   ui.with_size((columns, rows) => {
-    is_too_small = columns < page_width or rows < page_height
-
-    // On the help page, q only closes that page.
-    if (is_too_small or not state.is_help_open) and ui.is_pressed(:char('q')) { ui.quit() }
-    ui.on_event(event => {
-      :key(key, :plain) = event else return false
-      keys.press(edit state, key)
-      true
-    })
-
-    if is_too_small {
-      ui.text(
-        "The cloth needs a terminal of {page_width} by {page_height}. Enlarge it, or press q to quit."
-      )
+    if columns < page_width or rows < page_height {
+      ask_for_room()
     } else {
+      handle_events(edit state)
       ui.canvas(
         (edit frame) => frame.put_frame(
           (columns - page_width) / 2,
@@ -53,6 +42,24 @@ pub fn show(edit state: App) {
         )
       )
     }
+  })
+}
+
+// The player can't see their work, so this has no way to change it.
+fn ask_for_room() {
+  if ui.is_pressed(:char('q')) { ui.quit() }
+  ui.text(
+    "The cloth needs a terminal of {page_width} by {page_height}. Enlarge it, or press q to quit."
+  )
+}
+
+fn handle_events(edit state: App) {
+  // On the help page, q only closes that page.
+  if not state.is_help_open and ui.is_pressed(:char('q')) { ui.quit() }
+  ui.on_event(event => {
+    :key(key, :plain) = event else return false
+    keys.press(edit state, key)
+    true
   })
 }
 
