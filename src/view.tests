@@ -413,3 +413,14 @@ test "keys count exactly while the page fits, and resizing changes nothing" (
     expect player.state == steady.state
   }
 }
+
+test "the machine's route waits while the help covers it" {
+  var player = Player.new()
+  before = player.types("m ")
+  player.types("?")
+  player.waits(20)
+  expect player.types("x") == before
+
+  player.waits(2)
+  expect player.types("").contains("Cost   2 for")
+}
