@@ -398,17 +398,26 @@ test "a key in a small terminal doesn't sew, or discard the kept route" {
   expect player.resizes((80, 24)) == before
 }
 
-test "keys count exactly while the page fits, and resizing changes nothing" (
+test "keys count exactly while the page is shown, and time while the cloth is" (
   happenings: List<Happening>,
 ) {
   var player = each_busy_player()
 
-  // This player's terminal always fits, and gets only the keys that the other could see.
+  // This player's terminal always fits, and they go through only what the other could see.
   var steady = Player { state: copy player.state, session: ui.Session.new((80, 24)) }
-  for happening in happenings.first_items(12) {
-    if happening is :wait { continue }
-    is_page_shown = player.types("").contains("Every Needle at Once")
-    if is_page_shown and happening is not :resize(_, _) { steady.goes_through(happening) }
+  steady.types("")
+
+  // A quick run draws few inputs, so each begins with some time at one of the three screens.
+  opening: List<Happening> = [each(Happening.wait, :help, :resize(false, true)), :wait]
+  for happening in opening + happenings.first_items(12) {
+    screen = player.types("")
+    is_seen = match happening {
+      :key(_) | :help => screen.contains("Every Needle at Once")
+      :wait => screen.contains("╭")
+      :resize(_, _) => false
+    }
+
+    if is_seen { steady.goes_through(happening) }
     player.goes_through(happening)
     expect player.state == steady.state
   }
