@@ -25,10 +25,6 @@ const aside = Style { color: :cyan, bold: true }
 const warning = Style { color: :red, bold: true }
 
 pub fn show(edit state: App) {
-  if edit state.demo is some(shown) and shown.is_playing and ui.every("demo", demo_step_time) {
-    shown.advance()
-  }
-
   ui.with_size((columns, rows) => {
     if columns < page_width or rows < page_height {
       ask_for_room()
@@ -61,6 +57,12 @@ fn handle_events(edit state: App) {
     keys.press(edit state, key)
     true
   })
+
+  // The machine's route waits while the help covers it.
+  if state.is_help_open { return }
+  if edit state.demo is some(shown) and shown.is_playing and ui.every("demo", demo_step_time) {
+    shown.advance()
+  }
 }
 
 fn page(state: App) -> Frame {
