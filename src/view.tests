@@ -433,3 +433,22 @@ test "the machine's route waits while the help covers it" {
   player.waits(2)
   expect player.types("").contains("Cost   2 for")
 }
+
+// Returns a player who has finished the first design, after these pauses, cuts and extra stitches.
+fn spendthrift(pauses: Int, cuts: Int, stitches: Int) -> Player {
+  var player = Player.new()
+  player.types("kyhhhhhhhrllllllllllllllg\r")
+  for _ in 0..2 * pauses { player.state.act(:toggle_pause(0)) }
+  for _ in 0..2 * cuts { player.state.act(:toggle_cut) }
+  player.types("kkljjhjhjjjhkkl")
+  for at in 0..stitches {
+    player.state.act(:move_bar(if at % 2 == 0 { :left } else { :right }))
+  }
+
+  player
+}
+
+test "the scores aren't written over a long bill" {
+  var player = spendthrift(pauses: 100, cuts: 100, stitches: 1000)
+  expect player.types("").contains("  your best 615 · machine 15")
+}
