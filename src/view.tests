@@ -452,3 +452,26 @@ test "the scores aren't written over a long bill" {
   var player = spendthrift(pauses: 100, cuts: 100, stitches: 1000)
   expect player.types("").contains("  your best 615 · machine 15")
 }
+
+test "a bill of any length has the cost and the scores, and its items if they all fit" {
+  (pauses, cuts, extra) = (each(0, 10, 100), each(0, 10, 1000), each(0, 100, 1000))
+  var player = spendthrift(pauses, cuts, extra)
+  line = player.types("").lines().first_where(text => text.starts_with(" Cost")) else ""
+
+  best = 15 + 2 * pauses + 4 * cuts
+  total = "Cost   {best + extra}"
+  itemized =
+    "{total} for {(15 + extra).with_commas()} stitches, {pauses} pauses, {cuts.with_commas()} cuts"
+  right = "your best {best} · machine 15"
+  room = 77 - right.char_count()
+  left = if itemized.size + 2 <= room { itemized } else { total }
+  expect line == " " + left.pad_end(room) + right
+}
+
+test "the longest design number leaves the title whole" {
+  chosen = each(Level.all)
+  var player = Player.new(chosen, Int.max_value())
+  title = player.types("").lines()[0].words().list().join(" ")
+  expect title
+    == "Every Needle at Once level {Int(chosen) + 1}: {chosen.name} · design {Int.max_value()}"
+}
