@@ -105,8 +105,7 @@ fn page(state: App) -> Frame {
     below,
     route_line(machine.route, if state.demo is none { tape.undone } else { [] }),
   )
-  frame.put(1, below + 1, bill(machine), plain)
-  put_right(edit frame, below + 1, scores(game))
+  frame.put(1, below + 1, cost_line(machine, game), plain)
   frame.put_row(1, below + 2, [status(state)])
   frame.put_row(1, below + 4, key_line(mode_keys(state)))
   frame.put_row(1, below + 5, key_line(shared_keys))
@@ -147,11 +146,21 @@ fn route_line(route: [Step], undone: [Step]) -> List<Run> {
   ]
 }
 
-fn bill(made: Machine) -> Text {
+// The bill is on the left and the scores are on the right. If they'd meet, the bill has no items.
+fn cost_line(made: Machine, game: Game) -> Text {
+  right = scores(game)
+  room = page_width - 2 - right.char_count()
+  total = "Cost   {made.cost()}"
+  itemized = "{total} for {items(made)}"
+  left = if itemized.size + 2 <= room { itemized } else { total }
+  left.pad_end(room) + right
+}
+
+fn items(made: Machine) -> Text {
   stitches = made.route.count(step => step is :stitch(_)).with_noun("stitch", "stitches")
   pauses = made.route.count(step => step is :pause(_)).with_noun("pause", "pauses")
   cuts = made.route.count(step => step is :cut).with_noun("cut", "cuts")
-  "Cost   {made.cost()} for {stitches}, {pauses}, {cuts}"
+  "{stitches}, {pauses}, {cuts}"
 }
 
 fn scores(game: Game) -> Text {
