@@ -62,3 +62,34 @@ test "a hole has the color of most of its thickest lines" {
 
   expect onlooker.hue(middle?.style.color else :usual) == expected
 }
+
+// The characters that have a thin or a thick arm in each direction, by their names in Unicode.
+table thin_arms(direction: Direction) -> Str {
+  :left  => "─┐┒┘┚┤┦┧┨┬┮┰┲┴┶┸┺┼┾╀╁╂╄╆╊╴╼"
+  :right => "─┌┎└┖├┞┟┠┬┭┰┱┴┵┸┹┼┽╀╁╂╃╅╉╶╾"
+  :up    => "│└┕┘┙├┝┟┢┤┥┧┪┴┵┶┷┼┽┾┿╁╅╆╈╵╽"
+  :down  => "│┌┍┐┑├┝┞┡┤┥┦┩┬┭┮┯┼┽┾┿╀╃╄╇╷╿"
+}
+
+table thick_arms(direction: Direction) -> Str {
+  :left  => "━┑┓┙┛┥┩┪┫┭┯┱┳┵┷┹┻┽┿╃╅╇╈╉╋╸╾"
+  :right => "━┍┏┕┗┝┡┢┣┮┯┲┳┶┷┺┻┾┿╄╆╇╈╊╋╺╼"
+  :up    => "┃┖┗┚┛┞┠┡┣┦┨┩┫┸┹┺┻╀╂╃╄╇╉╊╋╹╿"
+  :down  => "┃┎┏┒┓┟┠┢┣┧┨┪┫┰┱┲┳╁╂╅╆╈╉╊╋╻╽"
+}
+
+test "a hole has an arm for each line that meets it, as thick as that line" {
+  hole = Hole { column: 1, row: 1 }
+  var design = Cloth(), sewn = Cloth()
+  for way in Direction.all {
+    weight = each(Weight.all)
+    if weight is :printed { design[hole.span(way)] = :red }
+    if weight is :sewn { sewn[hole.span(way)] = :red }
+  }
+
+  glyph = "{Board { design, sewn }.corner()[2].char_list()[4]}"
+  for way in Direction.all {
+    expect thin_arms(way).contains(glyph) == design.has(hole.span(way))
+    expect thick_arms(way).contains(glyph) == sewn.has(hole.span(way))
+  }
+}
