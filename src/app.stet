@@ -1,7 +1,9 @@
 // The state of the whole program.
+import ./bar { Needle }
 import ./demo { Demo }
 import ./game { Action, Game }
 import ./level { Level }
+import ./machine { Step }
 import ./puzzle { DesignNumber, Puzzle }
 
 pub data DesignId { level: Level, number: DesignNumber }
@@ -33,6 +35,16 @@ spec fn App.work_on(self, id: DesignId) -> Game? {
   found = if id == @id { some(@game) } else { @shelf.get(id) }
   if found is some(game) and game.has_work() { found } else { none }
 }
+
+pub spec fn App.needles_on(self, id: DesignId) -> [Needle] {
+  if @work_on(id) is some(game) { game.tape.machine.bar.needles } else { [] }
+}
+
+pub spec fn App.kept_route_on(self, id: DesignId) -> [Step] {
+  if @work_on(id) is some(game) { game.tape.kept() } else { [] }
+}
+
+pub spec fn App.best_on(self, id: DesignId) -> Int? { (try @work_on(id)).best }
 
 // Whether the work on every design is just as it was in `before`.
 pub spec fn App.has_work_of(self, before: App) -> Bool {

@@ -40,6 +40,11 @@ fn sewing_action(key: Key) -> Action? {
   }
 }
 
+// Whether README.md lists this key for moving the bar, pausing or cutting.
+spec fn is_step_key(key: Key) -> Bool {
+  key is :left | :right | :up | :down | :char('h' | 'j' | 'k' | 'l' | '1'..='6' | 'c' | ' ')
+}
+
 pub fn press(edit state: App, key: Key) {
   // No key touches the work on another design.
   claim state.has_other_work_of(old state)
@@ -50,6 +55,21 @@ pub fn press(edit state: App, key: Key) {
   }
 
   claim if old state.is_help_open or old state.demo is not none { state.has_work_of(old state) }
+
+  // No key loses or raises the best cost.
+  claim if (old state).best_on(old state.id) is some(earlier) {
+    state.best_on(old state.id) is some(cost) and cost <= earlier
+  }
+
+  // No key changes the needles while the player is sewing.
+  claim if old state.game.phase is :sewing {
+    state.needles_on(old state.id) == (old state).needles_on(old state.id)
+  }
+
+  // Only a new step changes the kept route.
+  claim if state.kept_route_on(old state.id) != (old state).kept_route_on(old state.id) {
+    old state.game.phase is :sewing and is_step_key(key) and state.notice is none
+  }
 
   state.notice = none
   if state.is_help_open {
