@@ -22,7 +22,7 @@ SPEC.md is a short brief, so these were decided here.
 7. The screen shows the design and the cloth that are judged, each line and needle in its thread's color.
 8. A level and a number name the same design every time, in later versions too.
 9. I don't lose my needles, my kept route or my best cost by looking at something else.
-10. Nothing happens to my work while I can't see the cloth, and `q` quits whenever the screen says that it does.
+10. Nothing happens to my work while the help or a small terminal hides the cloth, and `q` quits whenever the screen says that it does.
 
 ## Other rules
 - The cloth has 19 by 7 holes. Needles are free, no two share a place, and their places and threads are fixed for the whole route.
