@@ -475,3 +475,37 @@ test "the longest design number leaves the title whole" {
   expect title
     == "Every Needle at Once level {Int(chosen) + 1}: {chosen.name} · design {Int.max_value()}"
 }
+
+// Returns the keys that sew the fifth design of `rest`, where `green` is that needle's number.
+fn resting_route(green: Int) -> Text { "\rkhkklk{green}hhhhhh{green}jljjhj" }
+
+test "a kept pause stays with its needle when the needles change" {
+  (needles, green, change) = each(
+    ("jjlllgllllr", 1, "hhhhhhhhr"),            // Add one on the left.
+    ("jjhhhbllrllllgllllr", 3, "hhhhhhhhhhx"),  // Remove a spare one on the left.
+    ("jjllyllllr", 1, ">hhhghhhhrnp"),          // Slide, change a thread, add one and look away.
+    ("jjhrlllgllllr", 2, "xlrhhhhhxlg"),        // Move two, the right one first.
+    ("jjlllgllllr", 1, "hhhhxghhhhr"),          // Put the paused one back, and add another.
+  )
+
+  var player = Player.new(:rest, 5)
+  expect not player.types("{needles}{resting_route(green)}\t{change}\r").contains("dropped")
+
+  screen = player.types("R")
+  expect screen.contains("Route  ↑←↑↑→↑-2←←←←←←+2↓→↓↓←↓\n") and screen.contains("Finished")
+  expect screen.contains("Cost   20 for") and screen.contains("your best 20")
+}
+
+test "the pauses of a needle that's gone for good are dropped, and the screen says so" {
+  var player = Player.new(:rest, 5)
+  expect not player.types("jjhrllllgllllr{resting_route(2)}\thhhhx").contains("dropped")
+
+  start = player.types(each("\r", "\t"))
+  expect start.contains("A needle is gone, so its pauses were dropped from your kept route.")
+  expect start.contains("Route  ↑←↑↑→↑←←←←←←↓→↓↓←↓\n")
+
+  screen = player.types("R")
+  expect screen.contains("Route  ↑←↑↑→↑←←←←←←↓→↓↓←↓\n") and not screen.contains("dropped")
+  expect screen.contains("Cost   18 for 18 stitches, 0 pauses, 0 cuts")
+  expect screen.contains("your best 20")
+}
