@@ -137,3 +137,128 @@ test "needles with no route are kept too, and so is a best cost" {
   state = after(solving + "\txhhhhhhhxhhhhhhhxnp")
   expect state.needles() == "" and state.game.best == 15
 }
+
+// Few places, so that needles are often put back, and both ends, so that slides meet the frame.
+table Place | column: Int {
+  left_end  | 0
+  left      | 1
+  middle    | 9
+  beside    | 10
+  right     | 17
+  right_end | 18
+}
+
+// Something that a player may do between Tab and Enter.
+type Change =
+  | put(Place, Thread)
+  | remove(machine.NeedleIndex)
+  | remove_all
+  | slide(Direction)
+  | look_away
+
+// A model of README.md's rules for whose pauses are whose. `old_places` has the place of each
+// needle that was last sewn with, as slides have carried it.
+type Tinkerer { state: App, old_places: List<Int> }
+
+fn Tinkerer.types(edit self, typed: Str) {
+  for char in typed.chars { press(edit @state, key_for(char)) }
+}
+
+fn Tinkerer.types_at(edit self, column: Int, typed: Str) {
+  @types("h".repeat(18) + "l".repeat(column) + typed)
+}
+
+fn Tinkerer.places(self) -> List<Int> {
+  @state.game.tape.machine.bar.needles.map(needle => Int(needle.column))
+}
+
+fn Tinkerer.kept_route(self) -> List<Step> { @state.route() + @state.game.tape.undone.reversed() }
+
+fn Tinkerer.makes(edit self, change: Change) {
+  places = @places()
+  match change {
+    :put(place, thread) => @types_at(place.column, "{thread.letter}")
+    :remove(index) => if places.get(index) is some(column) { @types_at(column, "x") }
+    :remove_all => {
+      for column in places { @types_at(column, "x") }
+      @types("\n")  // An empty bar can't start sewing, so this settles nothing.
+    }
+    :slide(direction) => {
+      @types(match direction {
+        :left => "<"
+        :right => ">"
+        :up => "k"
+        :down => "j"
+      })
+
+      if @places() != places { @old_places = @old_places.map(place => place + direction.dx) }
+    }
+    :look_away => @types("?xm mnp][")
+  }
+}
+
+// Returns the new number of each old needle that has a partner.
+fn Tinkerer.new_numbers(self) -> Map<Int, Int> {
+  places = @places()
+  var added = places.filter(place => not @old_places.has(place)), numbers = Map<Int, Int>()
+  for index, old_place in @old_places {
+    if not places.has(old_place) and added.is_empty() { continue }
+    place = if places.has(old_place) { old_place } else { added.remove(0) }
+    numbers[index] = places.find(place) else panic("that place has a needle")
+  }
+
+  numbers
+}
+
+// Goes back to the needles, changes them and starts sewing, and expects the model's route.
+fn Tinkerer.tries_other_needles(edit self, changes: [Change]) {
+  route = @kept_route()
+  @old_places = @places()
+  @types("\t")
+  for change in changes { @makes(change) }
+  if @places().is_empty() { @types("r") }
+  expect @kept_route() == route
+
+  numbers = @new_numbers()
+  var expected = List<Step>()
+  for step in route {
+    match step {
+      :pause(index) => if numbers.get(index) is some(number) { expected.push(:pause(number)) }
+      :resume(index) => if numbers.get(index) is some(number) { expected.push(:resume(number)) }
+      else => expected.push(step)
+    }
+  }
+
+  @types("\n")
+  expect @kept_route() == expected
+  expect (@state.notice is not none) == (expected.size < route.size)
+}
+
+// Pauses each needle but the last for a part of its own, and leaves some steps to redo.
+fn Tinkerer.sews_with_pauses(edit self) {
+  @types("U")
+  for number in 1..@places().size { @types("{number}kj{number}jk") }
+  @types("1cjkcuu")
+}
+
+test "each pause follows its needle or that needle's partner, whatever is done to the bar" (
+  rounds: List<List<Change>>,
+) {
+  var player = Tinkerer { state: after("rlglllllllb\n"), old_places: [] }
+  for changes in rounds.first_items(4) {
+    player.sews_with_pauses()
+    player.tries_other_needles(changes.first_items(8))
+  }
+}
+
+test "an old place is carried off the cloth and back, but not by an empty bar or a refused slide" {
+  changes: List<Change> = each(
+    [:remove(2), :slide(:right), :put(:right, :red), :put(:right_end, :red)],
+    [:remove(2), :slide(:right), :slide(:left), :put(:left, :red), :put(:right_end, :red)],
+    [:remove_all, :slide(:right), :look_away, :put(:beside, :red), :put(:right, :red)],
+    [:slide(:right), :remove(0), :remove(1), :put(:beside, :red)],
+  )
+
+  var player = Tinkerer { state: after("hhhhhhhhhrlllllllllglllllllllb\n123"), old_places: [] }
+  player.tries_other_needles(changes)
+}
