@@ -21,7 +21,7 @@ pub type App {
   pub readonly look: Look = :both,
   pub has_letters: Bool = false,
   pub is_help_open: Bool = false,
-  // Why the last key was refused.
+  // Why the last key was refused, or what it dropped.
   pub notice: Text? = none,
 }
   claim not @shelf.has(@id)
@@ -65,7 +65,11 @@ pub fn App.new(id: DesignId) -> App { App { id, game: id.new_game() } }
 pub fn App.act(edit self, action: Action) {
   claim @id == old @id and @has_other_work_of(old self)
 
+  steps = @game.tape.size()
   @notice = @game.act(action)
+  if action is :start_sewing and @game.tape.size() < steps {
+    @notice = "A needle is gone, so its pauses were dropped from your kept route."
+  }
 }
 
 pub fn App.change_look(edit self) { @look = Look.all[(Int(@look) + 1) % Look.all.size] }

@@ -4,6 +4,7 @@ part game_rules
 import ./bar { Bar, Column }
 import ./cloth { Direction, Span, Thread }
 import ./machine { Machine, NeedleIndex, Step }
+import ./pairing { OldNeedles }
 import ./puzzle { Puzzle, Verdict }
 import ./tape { Tape }
 
@@ -29,6 +30,7 @@ pub type NoNeedles {}
 pub type Game {
   pub readonly puzzle: Puzzle,
   pub readonly tape: Tape,
+  pub readonly old_needles: OldNeedles,
   pub readonly phase: Phase = :threading,
   // Where the next needle would go.
   pub readonly cursor: Column = cloth.columns / 2,
@@ -49,7 +51,8 @@ pub type Game {
 pub fn Game.new(take puzzle: Puzzle) -> Game {
   claim identical(result.puzzle, old puzzle) and not result.has_work()
 
-  Game { puzzle, tape: Tape.new(Machine.new(Bar.new(cloth.rows / 2))) }
+  setup = Bar.new(cloth.rows / 2)
+  Game { puzzle, tape: Tape.new(Machine.new(setup)), old_needles: OldNeedles.new(setup) }
 }
 
 pub fn Game.is_started(self) -> Bool {
@@ -69,13 +72,17 @@ pub fn Game.act(edit self, action: Action) -> Text? {
   claim if result is none {
     @has_needles_after(old self, action)
       and @tape.machine.route.size == (old self).steps_sewn_after(action)
+      and @has_old_needles_after(old self, action)
       and @cursor == (old self).cursor_after(action)
       and @phase == (old self).phase_after(action)
   }
 
-  // Only a new step changes the kept route, and it comes after the steps that are sewn.
+  // A new step comes after the steps that are sewn, and starting to sew settles whose pauses are
+  // whose. Nothing else changes the kept route.
   claim if result is none and (old self).step_for(action) is some(step) {
     @tape.kept() == old @tape.machine.route + [step]
+  } else if result is none and action is :start_sewing {
+    @tape.kept() == (old self).settled_route()
   } else {
     @tape.kept() == (old @tape).kept()
   }
@@ -84,6 +91,7 @@ pub fn Game.act(edit self, action: Action) -> Text? {
   claim if result is not none {
     @phase == old @phase
       and @cursor == old @cursor
+      and @old_needles == old @old_needles
       and @tape.machine.bar == old @tape.machine.bar
       and if action is :redo_all { @tape.is_stuck() } else { identical(@tape, old @tape) }
   }
@@ -113,8 +121,10 @@ fn Game.perform(edit self, action: Action) {
     :move_cursor(direction) if direction.dy == 0 => {
       @cursor = Column.of(@cursor + direction.dx) else fail bar.Refusal.frame
     }
-    :move_cursor(direction) | :slide_bar(direction) =>
+    :move_cursor(direction) | :slide_bar(direction) => {
       @change_bar((edit setup) => setup.slide(direction))
+      if not @tape.machine.bar.needles.is_empty() { @old_needles.slide(direction) }
+    }
     :put_needle(thread) => {
       column = @cursor
       @change_bar((edit setup) => setup.put(column, thread))
@@ -125,6 +135,8 @@ fn Game.perform(edit self, action: Action) {
     }
     :start_sewing => {
       if @tape.machine.bar.needles.is_empty() { fail NoNeedles {} }
+      @tape.renumber(@old_needles)
+      @old_needles = OldNeedles.new(@tape.machine.bar)
       @phase = :sewing
     }
     :move_bar(direction) =>

@@ -7,6 +7,11 @@ pub spec fn Game.has_work(self) -> Bool {
   @tape.machine.bar.needles.size > 0 or @tape.kept().size > 0 or @best is not none
 }
 
+// The kept route, with each pause given to its needle on the bar as it is now.
+pub spec fn Game.settled_route(self) -> [Step] {
+  @old_needles.route_for(@tape.kept(), @tape.machine.bar)
+}
+
 spec fn Game.is_finished(self) -> Bool {
   every span: Span {
     @tape.machine.sewn.get(span) == @puzzle.solution.sewn.get(span)
@@ -50,6 +55,17 @@ spec fn Game.has_needles_after(self, before: Game, action: Action) -> Bool {
   }
 }
 
+// Whether the old needles' places are as they should be once `action` has been accepted.
+spec fn Game.has_old_needles_after(self, before: Game, action: Action) -> Bool {
+  (places, earlier) = (@old_needles.places(), before.old_needles.places())
+  match action {
+    :start_sewing => places == pairing.places_on(@tape.machine.bar)
+    :slide_bar(way) if @tape.machine.bar.needles.size > 0 =>
+      places == earlier.map(place => place + way.dx)
+    else => places == earlier
+  }
+}
+
 // How many steps of the kept route are sewn once `action` has been accepted.
 spec fn Game.steps_sewn_after(self, action: Action) -> Int {
   (sewn, kept) = (@tape.machine.route.size, @tape.kept().size)
@@ -58,8 +74,9 @@ spec fn Game.steps_sewn_after(self, action: Action) -> Int {
     :undo => max(sewn - 1, 0)
     :redo => min(sewn + 1, kept)
     :redo_all => kept
-    :move_cursor(:left) | :move_cursor(:right) | :start_sewing => sewn
-    :move_cursor(_) | :slide_bar(_) | :put_needle(_) | :remove_needle | :undo_all | :rethread => 0
+    :move_cursor(:left) | :move_cursor(:right) => sewn
+    :move_cursor(_) | :slide_bar(_) | :put_needle(_) | :remove_needle => 0
+    :start_sewing | :undo_all | :rethread => 0
   }
 }
 

@@ -66,9 +66,14 @@ pub fn press(edit state: App, key: Key) {
     state.needles_on(old state.id) == (old state).needles_on(old state.id)
   }
 
-  // Only a new step changes the kept route.
+  // Only a new step changes the kept route, or starting to sew, which settles its pauses.
   claim if state.kept_route_on(old state.id) != (old state).kept_route_on(old state.id) {
-    old state.game.phase is :sewing and is_step_key(key) and state.notice is none
+    match old state.game.phase {
+      :sewing => is_step_key(key) and state.notice is none
+      :threading => key is :enter | :tab
+        and state.game.phase is :sewing
+        and state.kept_route_on(old state.id) == (old state.game).settled_route()
+    }
   }
 
   state.notice = none

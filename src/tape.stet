@@ -2,11 +2,13 @@
 import ./bar { Bar }
 import ./cloth { Span }
 import ./machine { Machine, Step }
+import ./pairing { OldNeedles }
 
 // `undone` has the steps that can be redone, with the next one last.
 pub type Tape { pub readonly machine: Machine, pub readonly undone: List<Step> = [] }
-  // Only a new step changes the kept route, and only `restart_with` changes the needles.
-  claim every method except [record] { @kept() == (old self).kept() }
+  // Only a new step or renumbering changes the kept route, and only `restart_with` changes the
+  // needles.
+  claim every method except [record, renumber] { @kept() == (old self).kept() }
   claim every method except [restart_with] { @machine.bar == old @machine.bar }
 
 // The steps that are sewn, and then those that can be redone.
@@ -21,6 +23,9 @@ pub spec fn Tape.is_stuck(self) -> Bool {
 }
 
 pub fn Tape.new(take machine: Machine) -> Tape { Tape { machine } }
+
+// Returns the number of steps in the kept route.
+pub fn Tape.size(self) -> Int { @machine.route.size + @undone.size }
 
 // Takes a new step, which replaces whatever was undone.
 pub fn Tape.record(edit self, step: Step) {
@@ -79,6 +84,15 @@ pub fn Tape.restart_with(edit self, take setup: Bar) {
 
   @undone.append(@machine.route.reversed())
   @machine = Machine.new(setup)
+}
+
+// Unpicks the whole route, which was sewn with `old_needles`, and gives its pauses to this bar's.
+pub fn Tape.renumber(edit self, old_needles: OldNeedles) {
+  claim @machine.route.is_empty()
+  claim @kept() == old_needles.route_for((old self).kept(), @machine.bar)
+
+  @rewind()
+  @undone = old_needles.renumber(@undone.reversed(), @machine.bar).reversed()
 }
 
 // A step and then undo give back the cloth and the cost, and redo then gives back the step's.
