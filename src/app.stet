@@ -65,6 +65,11 @@ pub fn App.new(id: DesignId) -> App { App { id, game: id.new_game() } }
 pub fn App.act(edit self, action: Action) {
   claim @id == old @id and @has_other_work_of(old self)
 
+  // The player is told if starting to sew has dropped a step, and only then.
+  claim if action is :start_sewing and @game.tape.machine.bar.needles.size > 0 {
+    (@notice is not none) == (@game.tape.kept().size < (old @game.tape).kept().size)
+  }
+
   steps = @game.tape.size()
   @notice = @game.act(action)
   if action is :start_sewing and @game.tape.size() < steps {

@@ -41,3 +41,53 @@ spec fn step_for(before: [Int], after: [Int], step: Step) -> Step? {
 pub spec fn OldNeedles.route_for(self, route: [Step], setup: Bar) -> [Step] {
   route.filter_map(step => step_for(@places(), places_on(setup), step))
 }
+
+pub spec fn without_pauses(route: [Step]) -> [Step] {
+  route.filter(step => step is not :pause(_) | :resume(_))
+}
+
+// What one needle goes through, whatever its number: the bar's steps, and its own pauses.
+pub spec fn part_of(route: [Step], index: Int) -> [Step] {
+  route.filter_map(step => match step {
+    :pause(which) => if which == index { Step.pause(0) } else { none }
+    :resume(which) => if which == index { Step.resume(0) } else { none }
+    else => step
+  })
+}
+
+// Changing the needles never loses, adds or reorders a stitch or a cut.
+pub proof fn only_pauses_change(old_needles: OldNeedles, route: [Step], setup: Bar) {
+  claim without_pauses(old_needles.route_for(route, setup)) == without_pauses(route)
+}
+
+// A needle that stays on the bar keeps exactly its own pauses, each at the same point of the route.
+pub proof fn a_needle_that_stays_keeps_its_part(
+  old_needles: OldNeedles,
+  route: [Step],
+  setup: Bar,
+  from: Int,
+  to: Int,
+) {
+  require 0 <= from < old_needles.bar.needles.size, 0 <= to < setup.needles.size
+  require old_needles.places()[from] == setup.needles[to].column
+  claim part_of(old_needles.route_for(route, setup), to) == part_of(route, from)
+
+  (before, after) = (old_needles.places(), places_on(setup))
+  prove every index: Int { are_partners(before, after, index, to) == (index == from) }
+  prove every index: Int { are_partners(before, after, from, index) == (index == to) }
+  prove every index in 0..bar.max_needles {
+    (partner_among(before, after, index) == to) == (index == from)
+  }
+
+  if route.size > 0 {
+    a_needle_that_stays_keeps_its_part(old_needles, route[..route.size - 1], setup, from, to)
+  }
+}
+
+// No needle is given the pauses of two.
+pub proof fn no_partner_is_shared(old_needles: OldNeedles, setup: Bar, one: Int, other: Int) {
+  require one < other
+  claim if partner_among(old_needles.places(), places_on(setup), one) is some(to) {
+    partner_among(old_needles.places(), places_on(setup), other) != to
+  }
+}
