@@ -64,3 +64,15 @@ test "winding back and forward again gives the same machine" (actions: List<Acti
   for _ in before.machine.route { expect game.act(:redo) is none }
   expect game.tape == before
 }
+
+test "a finish counts even if a step that doesn't fit then stops the redoing" {
+  // The route is sewn one hole to the left, where there's room for all of it.
+  var game =
+    after([:put_needle(:red), :slide_bar(:left), :start_sewing] + List.filled(10, sew_right))
+  for action in [Action.rethread, :slide_bar(:right), :start_sewing] {
+    expect game.act(action) is none
+  }
+
+  expect game.best is none and game.act(:redo_all) == machine.Refusal.frame.message
+  expect game.tape.machine.cost() == 9 and game.best == 2
+}

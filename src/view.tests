@@ -509,3 +509,11 @@ test "the pauses of a needle that's gone for good are dropped, and the screen sa
   expect screen.contains("Cost   18 for 18 stitches, 0 pauses, 0 cuts")
   expect screen.contains("your best 20")
 }
+
+test "R and End count a finish that they sew past" {
+  var player = Player.new()
+  expect not player.types("kyhhhhhhhrllllllllllllllb\rkkljjhjhjjjhkklh\tg\r").contains("your best")
+
+  screen = player.types(each("R", "\x1b[F"))
+  expect screen.contains("Cost   16 for") and screen.contains("your best 15 · machine 15")
+}
