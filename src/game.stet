@@ -96,8 +96,13 @@ pub fn Game.act(edit self, action: Action) -> Text? {
       and if action is :redo_all { @tape.is_stuck() } else { identical(@tape, old @tape) }
   }
 
-  // Every finish counts toward the best cost.
+  // Every finish counts toward the best cost, even one that the action sews on past.
   claim if @is_finished() { @best is some(cost) and cost <= @tape.machine.cost() }
+  claim every size in (old @tape.machine.route).size + 1..=@tape.machine.route.size {
+    if @is_finished_by(@tape.machine.route[..size]) {
+      @best is some(cost) and cost <= machine.cost_of(@tape.machine.route[..size])
+    }
+  }
 
   var refusal: Text? = none
   @perform(action) catch e {

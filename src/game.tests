@@ -76,3 +76,30 @@ test "a finish counts even if a step that doesn't fit then stops the redoing" {
   expect game.best is none and game.act(:redo_all) == machine.Refusal.frame.message
   expect game.tape.machine.cost() == 9 and game.best == 2
 }
+
+type Move = stitch(Direction) | pause | cut
+
+test "redoing everything leaves the same game as redoing each step" (
+  moves: List<Move>,
+  undone: u8,
+) {
+  // This route is sewn in the wrong color and place, so it first finishes when it's redone.
+  var game = after([:put_needle(:blue), :slide_bar(:left), :start_sewing])
+  opening: List<Move> = each([], [:stitch(:right), :stitch(:right), :stitch(:left)])
+  for move in opening + moves.first_items(40) {
+    _ = game.act(match move {
+      :stitch(direction) => :move_bar(direction)
+      :pause => :toggle_pause(0)
+      :cut => :toggle_cut
+    })
+  }
+
+  for _ in 0..undone % 4 { _ = game.act(:undo) }
+  for action in [Action.rethread, :slide_bar(:right), :put_needle(:red), :start_sewing] {
+    expect game.act(action) is none
+  }
+
+  var by_steps = copy game, refusal: Text? = none
+  for _ in game.tape.undone { refusal = by_steps.act(:redo) }
+  expect game.act(:redo_all) == refusal and game == by_steps
+}

@@ -18,6 +18,13 @@ spec fn Game.is_finished(self) -> Bool {
   }
 }
 
+// Whether the cloth is finished after `route`, with these needles.
+spec fn Game.is_finished_by(self, route: [Step]) -> Bool {
+  every span: Span {
+    machine.latest_thread(@tape.machine.bar, route, span) == @puzzle.solution.sewn.get(span)
+  }
+}
+
 // The new step that `action` asks for, if it asks for one.
 spec fn Game.step_for(self, action: Action) -> Step? {
   match action {

@@ -68,10 +68,7 @@ pub fn Machine.new(take bar: Bar) -> Machine { Machine { bar } }
 pub fn Machine.hole_of(self, needle: Needle) -> Hole { @shift.hole_of(needle, @bar) }
 
 pub fn Machine.cost(self) -> Int {
-  claim result
-    == @route.count(step => step is :stitch(_))
-      + 2 * @route.count(step => step is :pause(_))
-      + 4 * @route.count(step => step is :cut)
+  claim result == cost_of(@route)
 
   @route.sum(step => price(step))
 }

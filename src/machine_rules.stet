@@ -29,7 +29,7 @@ spec fn needle_over(span: Span, setup: Bar, dx: Int, dy: Int, direction: Directi
 }
 
 // The thread of the latest stitch that a needle made in `span` while it wasn't paused.
-spec fn latest_thread(setup: Bar, route: [Step], span: Span) -> Thread? {
+pub spec fn latest_thread(setup: Bar, route: [Step], span: Span) -> Thread? {
   last = route.last() else return none
   before = route[..route.size - 1]
   if last is :stitch(direction)
@@ -40,6 +40,12 @@ spec fn latest_thread(setup: Bar, route: [Step], span: Span) -> Thread? {
   }
 
   latest_thread(setup, before, span)
+}
+
+pub spec fn cost_of(route: [Step]) -> Int {
+  route.count(step => step is :stitch(_))
+    + 2 * route.count(step => step is :pause(_))
+    + 4 * route.count(step => step is :cut)
 }
 
 spec fn stays_on_cloth(setup: Bar, route: [Step]) -> Bool {
