@@ -44,9 +44,7 @@ pub type Game {
     if old @best is some(earlier) { @best is some(cost) and cost <= earlier }
   }
 
-  claim every pub method {
-    @best == old @best or (@is_finished() and @best == @tape.machine.cost())
-  }
+  claim every pub method { @best == old @best or @has_finished_at_best_since(old self) }
 
 pub fn Game.new(take puzzle: Puzzle) -> Game {
   claim identical(result.puzzle, old puzzle) and not result.has_work()
@@ -98,10 +96,11 @@ pub fn Game.act(edit self, action: Action) -> Text? {
 
   // Every finish counts toward the best cost, even one that the action sews on past.
   claim if @is_finished() { @best is some(cost) and cost <= @tape.machine.cost() }
-  claim every size in (old @tape.machine.route).size + 1..=@tape.machine.route.size {
-    if @is_finished_by(@tape.machine.route[..size]) {
-      @best is some(cost) and cost <= machine.cost_of(@tape.machine.route[..size])
-    }
+  claim @has_counted_finishes_since(old self)
+
+  // Only `redo_all` can earn a best cost with a cloth that it doesn't leave.
+  claim if action is not :redo_all {
+    @best == old @best or (@is_finished() and @best == @tape.machine.cost())
   }
 
   var refusal: Text? = none
@@ -113,12 +112,17 @@ pub fn Game.act(edit self, action: Action) -> Text? {
     }
   }
 
-  if @verdict() is :finished(_) {
-    cost = @tape.machine.cost()
-    @best = min(cost, @best else cost)
-  }
-
+  _ = @count_finish()
   refusal
+}
+
+// Returns whether the cloth is finished, and if so counts it toward the best cost.
+fn Game.count_finish(edit self) -> Bool {
+  if not cloth.looks_like(@tape.machine.sewn, @puzzle.design()) { return false }
+
+  cost = @tape.machine.cost()
+  @best = min(cost, @best else cost)
+  true
 }
 
 fn Game.perform(edit self, action: Action) {
@@ -152,12 +156,31 @@ fn Game.perform(edit self, action: Action) {
     :undo => @tape.undo()
     :redo => @tape.redo()
     :undo_all => @tape.rewind()
-    :redo_all => @tape.redo_all()
+    :redo_all => @redo_all()
     :rethread => {
       @tape.rewind()
       @phase = :threading
     }
   }
+}
+
+fn Game.redo_all(edit self) {
+  claim @has_counted_finishes_since(old self)
+  claim @best == old @best or @has_finished_at_best_since(old self)
+
+  // No step lowers the cost, so the first finish on the way is the only one that needs counting.
+  while not @tape.undone.is_empty() {
+    invariant @best == old @best
+    invariant every size in (old @tape.machine.route).size + 1..=@tape.machine.route.size {
+      not @is_finished_by(@tape.kept()[..size])
+    }
+
+    @tape.redo()
+    if @count_finish() { break }
+  }
+
+  proof machine.cost_never_falls(@tape.kept(), @tape.machine.route.size)
+  @tape.redo_all()
 }
 
 fn Game.change_bar<E>(edit self, change: fn(edit Bar) fails E) {

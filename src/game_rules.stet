@@ -25,6 +25,25 @@ spec fn Game.is_finished_by(self, route: [Step]) -> Bool {
   }
 }
 
+// Whether no finish on the way from `before` was cheaper than the best cost.
+spec fn Game.has_counted_finishes_since(self, before: Game) -> Bool {
+  route = @tape.machine.route
+  every size in before.tape.machine.route.size + 1..=route.size {
+    if @is_finished_by(route[..size]) {
+      @best is some(cost) and cost <= machine.cost_of(route[..size])
+    }
+  }
+}
+
+// Whether the best cost is that of a finished cloth: this one, or one on the way from `before`.
+spec fn Game.has_finished_at_best_since(self, before: Game) -> Bool {
+  route = @tape.machine.route
+  (@is_finished() and @best == machine.cost_of(route))
+    or any size in before.tape.machine.route.size + 1..=route.size {
+      @is_finished_by(route[..size]) and @best == machine.cost_of(route[..size])
+    }
+}
+
 // The new step that `action` asks for, if it asks for one.
 spec fn Game.step_for(self, action: Action) -> Step? {
   match action {

@@ -80,3 +80,8 @@ pub proof fn legal_from_the_start(setup: Bar, route: [Step], size: Int) {
 
   if size < route.size { legal_from_the_start(setup, route[..route.size - 1], size) }
 }
+
+pub proof fn cost_never_falls(route: [Step], start: Int) {
+  require 0 <= start <= route.size
+  claim every size in start..=route.size { cost_of(route[..start]) <= cost_of(route[..size]) }
+}
