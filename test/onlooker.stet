@@ -17,6 +17,8 @@ pub data Sight {
   // Each of these has the hole of the top row that it's above.
   bar: List<Marker> = [],
   cursor: Hole? = none,
+  // The colors of the frame around the cloth.
+  frame_colors: List<Color> = [],
 }
 
 // Returns the red, green and blue in a color, each from 0 to 5.
@@ -66,6 +68,14 @@ fn Grid.near(self, hole: Hole, dx: Int, dy: Int) -> Cell {
   row.get(@left + 4 * hole.column + dx) else Cell { char: ' ', style: Style {} }
 }
 
+fn Grid.frame_cells(self) -> List<Cell> {
+  (left, right) = (@left - 3, @left + 4 * cloth.columns - 1)
+  (top, bottom) = (@top - 1, @top + 2 * cloth.rows - 1)
+  var cells = @cells[top][left..=right] + @cells[bottom][left..=right]
+  for row in @cells[top + 1..bottom] { cells.extend([row[left], row[right]]) }
+  cells
+}
+
 fn marker(cells: [Cell], hole: Hole) -> Marker {
   style = cells[0].style
   text = Text.from_chars(cells.map(cell => cell.char))
@@ -107,6 +117,7 @@ pub fn look_at(frame: Frame) -> Sight {
     }
   }
 
+  for cell in grid.frame_cells() { sight.frame_colors.push_unique(cell.style.color) }
   sight
 }
 

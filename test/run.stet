@@ -61,7 +61,7 @@ fn play_the_example(terminal: net.Conn, edit screen: tui.Pane) {
   wait_for(terminal, edit screen, "for 2004 more than the machine")
 }
 
-// Reads the design back, and then a stitch and a needle in each color.
+// Reads the design back, and then the frame, and a stitch and a needle in each color.
 fn check_colors(terminal: net.Conn, edit screen: tui.Pane, level: Level) {
   puzzle = Puzzle.new(level, 1)
   wait_for(terminal, edit screen, "q quit")
@@ -71,6 +71,10 @@ fn check_colors(terminal: net.Conn, edit screen: tui.Pane, level: Level) {
   wait_for(terminal, edit screen, "for 1 stitch,")
   sight = onlooker.look_at(screen.frame(0))
   if sight.thick.values() != [:red, :yellow, :green, :blue] { panic("a stitch is miscolored") }
+  if sight.frame_colors.any(color => onlooker.hue(color) is not none) {
+    panic("the frame has a thread's color")
+  }
+
   if sight.needles.filter_map(needle => needle.thread) != sight.thick.values() {
     panic("a needle is miscolored")
   }
