@@ -2,6 +2,8 @@
 import sockets { FakeSignals }
 import system { FakeEnv, FakeLog, FakeStdin, FakeStdout }
 import unix { FakeTerminal }
+import extra/tui { Frame }
+import /test/onlooker
 import ./cloth { Thread }
 
 with Env = FakeEnv.new(),
@@ -68,4 +70,36 @@ test "threads are labeled from the start if there's no color" {
   Stdin.after(1s, "q")
   expect main() == 0
   expect Thread.all.any(thread => Stdout.out.contains("─{thread.letter}─")) == not has_color
+}
+
+// Returns the last screen of the first design, after these keys on the terminal that `term` names.
+fn screen_on(term: Str, typed: Str) -> Frame {
+  run_as_written()
+  Env.vars["TERM"] = term
+  Env.arguments = ["echo", "1"]
+  Stdin.after(1s, typed)
+  Stdin.after(2s, "q")
+  expect main() == 0
+
+  var screen = tui.Pane.new(80, 24, 0)
+  _ = screen.push(Stdout.out.cut_bytes("\x1b[?1049l").0)  // That leaves the full screen.
+  screen.frame(0)
+}
+
+test "on any terminal, only threads and needles have a thread's color" {
+  term = each("xterm", "xterm-16color", "linux", "screen", "xterm-256color")
+
+  // These show the cursor, a stray and a miscolored stitch, and the machine's needles.
+  screen = screen_on(term, each("r", "kb\rkl", "m"))
+  expect onlooker.look_at(screen).frame_colors.all(color => onlooker.hue(color) is none)
+  for row in screen.runs() {
+    for run in row.filter(run => run.text.chars.any(char => char is '═' | '·' | '[' | '×' | '!')) {
+      expect onlooker.hue(run.style.color) is none
+    }
+  }
+}
+
+test "with 256 colors or more, the frame is the color of wood" {
+  if each(false, true) { Env.vars["COLORTERM"] = "truecolor" }
+  expect onlooker.look_at(screen_on("xterm-256color", "r")).frame_colors == [:numbered(137)]
 }
