@@ -20,6 +20,8 @@ pub type App {
   pub demo: Demo? = none,
   pub readonly look: Look = :both,
   pub has_letters: Bool = false,
+  // Whether the terminal has only 16 colors.
+  pub has_few_colors: Bool = false,
   pub is_help_open: Bool = false,
   // Why the last key was refused, or what it dropped.
   pub notice: Text? = none,

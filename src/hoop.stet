@@ -19,14 +19,22 @@ fn cell_of(hole: Hole) -> (Int, Int) {
 }
 
 // `cursor` is the column where the next needle would go.
-pub fn draw(picture: Board, machine: Machine, cursor: Int?, shows_needles: Bool) -> Frame {
+pub fn draw(
+  picture: Board,
+  machine: Machine,
+  cursor: Int?,
+  shows_needles: Bool,
+  has_few_colors: Bool = false,
+) -> Frame {
+  // The nearest of 16 colors to wood is red, which would look like thread.
+  rim = if has_few_colors { steel } else { wood }
   var frame = Frame.new((width, height))
   edge = "─".repeat(board.width)
-  frame.put(0, cloth_top - 1, "╭{edge}╮", wood)
-  frame.put(0, height - 1, "╰{edge}╯", wood)
+  frame.put(0, cloth_top - 1, "╭{edge}╮", rim)
+  frame.put(0, height - 1, "╰{edge}╯", rim)
   for y in cloth_top..height - 1 {
-    frame.put(0, y, "│", wood)
-    frame.put(width - 1, y, "│", wood)
+    frame.put(0, y, "│", rim)
+    frame.put(width - 1, y, "│", rim)
   }
 
   frame.put_frame(1, cloth_top, picture.draw())

@@ -43,7 +43,9 @@ fn main() -> u8 {
   options = cli.read<Options>("needles") catch e { return cli.report(e) }
   number = options.design else (1 + Random.below(random_designs))
   var state = App.new(DesignId { level: options.level, number })
-  state.has_letters = terminal.palette(:output) is :plain | :no_color
+  palette = terminal.palette(:output)
+  state.has_letters = palette is :plain | :no_color
+  state.has_few_colors = palette is :ansi16
   ending = run_on_screen(edit state) catch e {
     return io.report(1, "needles: can't use the terminal: {e}")
   }

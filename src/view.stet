@@ -95,7 +95,7 @@ fn page(state: App) -> Frame {
 
   // A finished piece is shown without the needles in the way.
   shows_needles = state.look is not :design and game.puzzle.judge(machine) is :unfinished(_)
-  frame.put_frame(0, 2, hoop.draw(picture, machine, cursor, shows_needles))
+  frame.put_frame(0, 2, hoop.draw(picture, machine, cursor, shows_needles, state.has_few_colors))
 
   if state.look is not :both { frame.put(3, 3, " only the {state.look.name} (v) ", aside) }
 
