@@ -59,6 +59,14 @@ fn play_the_example(terminal: net.Conn, edit screen: tui.Pane) {
 
   terminal.add("uURcc".bytes)
   wait_for(terminal, edit screen, "for 2004 more than the machine")
+
+  // A spare needle comes and goes under the long route, and only its own pause goes with it.
+  terminal.add("11\thb\r".bytes)
+  wait_for(terminal, edit screen, "press R to sew your last one")
+  terminal.add("R33\tx\r".bytes)
+  wait_for(terminal, edit screen, "its pauses were dropped")
+  terminal.add("R".bytes)
+  wait_for(terminal, edit screen, "for 2006 more than the machine")
 }
 
 // Reads the design back, and then the frame, and a stitch and a needle in each color.
