@@ -6,7 +6,8 @@ import ./cloth { Direction }
 import ./machine { NeedleIndex, Step }
 
 // The needles that the player last sewed with, which are the ones that a kept route numbers.
-// `slides` are those that have carried their places along since, perhaps off the cloth.
+// `slides` are those that have carried their places along since, perhaps off the cloth. They're
+// listed, since the places have no bound and a running total could overflow.
 pub type OldNeedles { pub readonly bar: Bar, pub readonly slides: List<Direction> = [] }
 
 pub fn OldNeedles.new(take bar: Bar) -> OldNeedles { OldNeedles { bar } }
