@@ -7,6 +7,7 @@ SPEC.md is a short brief, so these were decided here.
 - **What do things cost?** The brief prices pauses and cuts, but gives no numbers. A stitch of the whole bar is 1, a pause 2 and a cut 4. Stitches have a price too, or one needle for each color would do as well as finding the spacing.
 - **Is the program's cost the lowest possible?** No. It's the cost of the hidden route, and a player may beat it.
 - **May a needle hang over the cloth's edge?** No, not even a paused one. The frame stops the whole bar.
+- **Is the design that I was last on part of my work?** No. If only that can't be saved, the screen says "not saved", but `q` exits with 0.
 
 ## Rules that must always hold
 1. Every needle that isn't paused makes the same stitch, offset by its place on the bar. Nothing else marks the cloth.
@@ -18,9 +19,14 @@ SPEC.md is a short brief, so these were decided here.
 7. The screen shows the design and the cloth that are judged, each line and needle in its thread's color.
 8. A level and a number name the same design every time, in later versions too.
 9. I don't lose my needles, my kept route or my best cost by looking at something else.
-10. Nothing happens to my work while the help or a small terminal hides the cloth, and `q` quits whenever the screen says that it does.
+10. Nothing happens to my work while the help, the list or a small terminal hides the cloth, and `q` quits whenever the screen says that it does.
 11. Changing the needles never loses, adds or reorders a stitch or a cut of my kept route, and a needle that stays on the bar keeps exactly its own pauses.
 12. `R` leaves the same cloth, cost and best cost as pressing `r` until nothing more is sewn.
+13. Quitting and starting again leaves my work on every design just as looking at another design and coming back would.
+14. Whatever is on the disk, every best cost that I'm shown comes with needles and a route that finish that design at that cost.
+15. No other window, crash or failed save raises or loses a saved best.
+16. Merely looking at a design never overwrites its saved work.
+17. Saved work that can't be understood, or breaks the game's rules, is never shown as mine and never destroyed.
 
 ## Other rules
 - The cloth has 19 by 7 holes. Needles are free, no two share a place, and their places and threads are fixed for the whole route.
@@ -36,11 +42,21 @@ SPEC.md is a short brief, so these were decided here.
 - A design with no needles, no kept route and no best cost isn't kept, so its cursor and its bar start in the middle again.
 - Two numbers may name the same design, and a hidden route may begin with a needless stitch. Removing either would break rule 8.
 - Looking at the machine's route costs nothing, and doesn't count as finishing.
+- With no best, `B` says so and leaves the screen as it is, even if that shows the machine's route.
+- The list goes back to the route that it was opened over, but Enter always opens a design at my own work.
 - While the terminal is too small, `q` quits and the game's other keys do nothing. On the help page, `q` only closes the page.
-- The machine's route stops playing while the cloth is hidden, and goes on when it's back.
+- The machine's route, or my best, stops playing while the cloth is hidden, and goes on when it's back.
 - If the bill is too long to fit beside the scores, it shows only the total.
 - A key with Alt counts as Esc and then that key, and pasted text is ignored if the terminal marks it as pasted.
 - The first two levels never hide a stitch under another color.
 - The frame is the color of wood, or gray on a terminal with 16 colors, where it mustn't look like a thread.
 - Threads are labeled with letters from the start if the terminal has no color, or NO_COLOR is set.
-- Backspace also removes a needle or undoes a step, Delete also removes a needle, `,` and `.` also slide the needles, and Tab also starts sewing. Home and End also undo and redo everything. Enter also plays the machine's route, and Esc leaves it.
+- Backspace also removes a needle or undoes a step, Delete also removes a needle, `,` and `.` also slide the needles, and Tab also starts sewing. Home and End also undo and redo everything. Enter also plays the machine's route or my best, and Esc leaves it.
+- Moving the cursor changes a design's work, if it has any. A key that's refused or has no effect doesn't.
+- The design that I was last on needn't have any work. With several windows, it's that of the last one to save or quit. If it isn't known, a random one opens.
+- A level with no number opens a random design of that level, even if work is saved.
+- If two windows' bests on a design tie, the one that was saved first stays.
+- Ctrl-Z saves before it suspends the game.
+- If work is unsaved at Ctrl-C or a signal, standard error says why, and the exit code is the usual one for that.
+- Trouble with saved work is shown in place of the level's advice. Word that some was set aside, or couldn't be read, stays until I open another design.
+- A saved file that I may not read, or that isn't an ordinary file, is set aside as damaged. One that the disk fails to read is left where it is, and isn't saved over until it can be read.
