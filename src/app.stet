@@ -46,7 +46,7 @@ pub spec fn App.kept_route_on(self, id: DesignId) -> [Step] {
   if @work_on(id) is some(game) { game.tape.kept() } else { [] }
 }
 
-pub spec fn App.best_on(self, id: DesignId) -> Int? { (try @work_on(id)).best }
+pub spec fn App.best_on(self, id: DesignId) -> Int? { (try @work_on(id)).best() }
 
 // Whether the work on every design is just as it was in `before`.
 pub spec fn App.has_work_of(self, before: App) -> Bool {

@@ -34,17 +34,23 @@ pub type Game {
   pub readonly phase: Phase = :threading,
   // Where the next needle would go.
   pub readonly cursor: Column = cloth.columns / 2,
-  // The lowest cost at which the player has finished.
-  pub readonly best: Int? = none,
+  // The earliest of the player's cheapest tries, as it was at the step that finished.
+  pub readonly best_try: Machine? = none,
 }
+  claim if @best_try is some(made) { @puzzle.is_finished_on(made) }
   claim every method { identical(@puzzle, old @puzzle) }
 
   // A best cost is never lost or raised, and a new one is that of a finished cloth.
   claim every pub method {
-    if old @best is some(earlier) { @best is some(cost) and cost <= earlier }
+    if (old self).best() is some(earlier) { @best() is some(cost) and cost <= earlier }
   }
 
-  claim every pub method { @best == old @best or @has_finished_at_best_since(old self) }
+  claim every pub method {
+    @best() == (old self).best() or @has_finished_at_best_since(old self)
+  }
+
+  // On a tie, the earlier try stays. A new best has these needles, and a start of this route.
+  claim every pub method { @has_best_try_since(old self) }
 
 pub fn Game.new(take puzzle: Puzzle) -> Game {
   claim identical(result.puzzle, old puzzle) and not result.has_work()
@@ -57,8 +63,11 @@ pub fn Game.is_started(self) -> Bool {
   claim result == @has_work()
 
   has_route = not @tape.machine.route.is_empty() or not @tape.undone.is_empty()
-  not @tape.machine.bar.needles.is_empty() or has_route or @best is not none
+  not @tape.machine.bar.needles.is_empty() or has_route or @best_try is not none
 }
+
+// The lowest cost at which the player has finished.
+pub fn Game.best(self) -> Int? { (try @best_try).cost() }
 
 pub fn Game.verdict(self) -> Verdict { @puzzle.judge(@tape.machine) }
 
@@ -95,12 +104,12 @@ pub fn Game.act(edit self, action: Action) -> Text? {
   }
 
   // Every finish counts toward the best cost, even one that the action sews on past.
-  claim if @is_finished() { @best is some(cost) and cost <= @tape.machine.cost() }
+  claim if @is_finished() { @best() is some(cost) and cost <= @tape.machine.cost() }
   claim @has_counted_finishes_since(old self)
 
   // Only `redo_all` can earn a best cost with a cloth that it doesn't leave.
   claim if action is not :redo_all {
-    @best == old @best or (@is_finished() and @best == @tape.machine.cost())
+    @best() == (old self).best() or (@is_finished() and @best() == @tape.machine.cost())
   }
 
   var refusal: Text? = none
@@ -120,9 +129,12 @@ pub fn Game.act(edit self, action: Action) -> Text? {
 fn Game.count_finish(edit self) -> Bool {
   if not cloth.looks_like(@tape.machine.sewn, @puzzle.design()) { return false }
 
-  cost = @tape.machine.cost()
-  @best = min(cost, @best else cost)
+  if is_cheaper(@tape.machine, @best_try) { @best_try = @tape.machine }
   true
+}
+
+fn is_cheaper(made: Machine, earlier: Machine?) -> Bool {
+  made.cost() < (earlier else return true).cost()
 }
 
 fn Game.perform(edit self, action: Action) {
@@ -166,11 +178,12 @@ fn Game.perform(edit self, action: Action) {
 
 fn Game.redo_all(edit self) {
   claim @has_counted_finishes_since(old self)
-  claim @best == old @best or @has_finished_at_best_since(old self)
+  claim @best() == (old self).best() or @has_finished_at_best_since(old self)
+  claim @has_best_try_since(old self)
 
   // No step lowers the cost, so the first finish on the way is the only one that needs counting.
   while not @tape.undone.is_empty() {
-    invariant @best == old @best
+    invariant identical(@best_try, old @best_try)
     invariant every size in (old @tape.machine.route).size + 1..=@tape.machine.route.size {
       not @is_finished_by(@tape.kept()[..size])
     }

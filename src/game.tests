@@ -24,10 +24,37 @@ test "the cursor stops at the frame" {
 }
 
 test "the best cost is kept, and only a finished cloth sets it" {
-  expect after(solving[..3]).best is none
-  expect after(solving + [:move_bar(:left)]).best == 2
+  expect after(solving[..3]).best() is none
+  expect after(solving + [:move_bar(:left)]).best() == 2
   game = after(solving + [:rethread, right, :put_needle(:red), :start_sewing, :redo])
-  expect game.verdict() == :finished(-1) and game.best == 1
+  expect game.verdict() == :finished(-1) and game.best() == 1
+}
+
+test "the best try ends at the step that finished, and outlasts a new route" {
+  finished = after(solving).tape.machine
+  later: List<Action> = each(
+    [:move_bar(:left)],
+    [:toggle_cut, sew_right],
+    [:undo_all, :move_bar(:up)],
+    [:rethread, :remove_needle],
+  )
+
+  expect after(solving + later).best_try == finished
+}
+
+test "on a tie the earlier try stays, and a cheaper one takes its place" {
+  backward: List<Action> = [
+    :rethread,
+    :slide_bar(:right),
+    :slide_bar(:right),
+    :start_sewing,
+    :move_bar(:left),
+  ]
+  tied = after(solving + backward + [:move_bar(:left)])
+  expect tied.verdict() == :finished(0) and tied.best_try == after(solving).tape.machine
+
+  cheaper = after(solving + [:rethread, right, :put_needle(:red), :start_sewing, :redo_all])
+  expect cheaper.best_try?.route == [:stitch(:right)] and cheaper.best_try?.bar.needles.size == 2
 }
 
 test "one key pauses and resumes, and one cuts and lowers" {
@@ -73,8 +100,8 @@ test "a finish counts even if a step that doesn't fit then stops the redoing" {
     expect game.act(action) is none
   }
 
-  expect game.best is none and game.act(:redo_all) == machine.Refusal.frame.message
-  expect game.tape.machine.cost() == 9 and game.best == 2
+  expect game.best() is none and game.act(:redo_all) == machine.Refusal.frame.message
+  expect game.tape.machine.cost() == 9 and game.best() == 2
 }
 
 type Move = stitch(Direction) | pause | cut

@@ -4,7 +4,7 @@ part of game
 
 // Whether the player has anything here that they would miss.
 pub spec fn Game.has_work(self) -> Bool {
-  @tape.machine.bar.needles.size > 0 or @tape.kept().size > 0 or @best is not none
+  @tape.machine.bar.needles.size > 0 or @tape.kept().size > 0 or @best_try is not none
 }
 
 // The kept route, with each pause given to its needle on the bar as it is now.
@@ -30,7 +30,7 @@ spec fn Game.has_counted_finishes_since(self, before: Game) -> Bool {
   route = @tape.machine.route
   every size in before.tape.machine.route.size + 1..=route.size {
     if @is_finished_by(route[..size]) {
-      @best is some(cost) and cost <= machine.cost_of(route[..size])
+      @best() is some(cost) and cost <= machine.cost_of(route[..size])
     }
   }
 }
@@ -38,10 +38,20 @@ spec fn Game.has_counted_finishes_since(self, before: Game) -> Bool {
 // Whether the best cost is that of a finished cloth: this one, or one on the way from `before`.
 spec fn Game.has_finished_at_best_since(self, before: Game) -> Bool {
   route = @tape.machine.route
-  (@is_finished() and @best == machine.cost_of(route))
+  (@is_finished() and @best() == machine.cost_of(route))
     or any size in before.tape.machine.route.size + 1..=route.size {
-      @is_finished_by(route[..size]) and @best == machine.cost_of(route[..size])
+      @is_finished_by(route[..size]) and @best() == machine.cost_of(route[..size])
     }
+}
+
+// Whether the best try is that of `before`, or is a cheaper one that's sewn on this cloth.
+spec fn Game.has_best_try_since(self, before: Game) -> Bool {
+  if @best() == before.best() { return identical(@best_try, before.best_try) }
+  route = @tape.machine.route
+  @best_try is some(made)
+    and made.bar == @tape.machine.bar
+    and made.route.size <= route.size
+    and made.route == route[..made.route.size]
 }
 
 // The new step that `action` asks for, if it asks for one.

@@ -135,7 +135,7 @@ test "needles with no route are kept too, and so is a best cost" {
   expect after("rnp").needles() == "9 red"
 
   state = after(solving + "\txhhhhhhhxhhhhhhhxnp")
-  expect state.needles() == "" and state.game.best == 15
+  expect state.needles() == "" and state.game.best() == 15
 }
 
 // Few places, so that needles are often put back, and both ends, so that slides meet the frame.

@@ -18,6 +18,10 @@ pub fn Puzzle.new(level: Level, number: DesignNumber) -> Puzzle {
 
 pub fn Puzzle.design(self) -> read Cloth { @solution.sewn }
 
+pub spec fn Puzzle.is_finished_on(self, attempt: Machine) -> Bool {
+  every span: Span { attempt.sewn.get(span) == @solution.sewn.get(span) }
+}
+
 // The program's own cost.
 pub fn Puzzle.par(self) -> Int { @solution.cost() }
 

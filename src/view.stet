@@ -164,7 +164,7 @@ fn items(made: Machine) -> Text {
 }
 
 fn scores(game: Game) -> Text {
-  best = if game.best is some(cost) { "your best {cost} · " } else { "" }
+  best = if game.best() is some(cost) { "your best {cost} · " } else { "" }
   "{best}machine {game.puzzle.par()}"
 }
 
