@@ -1,6 +1,6 @@
 // The state of the whole program.
 import ./bar { Needle }
-import ./demo { Demo }
+import ./demo { Demo, Subject }
 import ./game { Action, Game }
 import ./level { Level }
 import ./machine { Step }
@@ -81,8 +81,20 @@ pub fn App.act(edit self, action: Action) {
 
 pub fn App.change_look(edit self) { @look = Look.all[(Int(@look) + 1) % Look.all.size] }
 
-pub fn App.toggle_demo(edit self) {
-  @demo = if @demo is none { Demo.new(@game.puzzle) } else { none }
+pub fn App.toggle_demo(edit self, subject: Subject) {
+  claim if subject is :best and old @demo?.subject != :best and @game.best_try is some(made) {
+    @demo is some(shown) and shown.tape.machine.bar == made.bar and shown.tape.kept() == made.route
+  }
+
+  if @demo?.subject == subject {
+    @demo = none
+  } else if subject is :machine {
+    @demo = Demo.new(subject, @game.puzzle.solution)
+  } else if @game.best_try is some(made) {
+    @demo = Demo.new(subject, made)
+  } else {
+    @notice = "There's no best yet, since you haven't finished this design."
+  }
 }
 
 pub fn App.change_design(edit self, offset: Int) {

@@ -1,22 +1,28 @@
-// Shows the hidden route. It starts with only the needles, so a player can take a small hint and
-// leave.
-import ./puzzle { Puzzle }
+// Shows the hidden route, or the player's best. It starts with only the needles, so a player can
+// take a small hint and leave.
+import ./machine { Machine }
 import ./tape { Tape }
 
-pub type Demo { pub readonly tape: Tape, pub readonly is_playing: Bool = false }
+pub type Subject = machine | best
+
+pub type Demo {
+  pub readonly subject: Subject,
+  pub readonly tape: Tape,
+  pub readonly is_playing: Bool = false,
+}
   // It stays on the needles and the route that it started with, and no step of that is refused.
   claim @tape.fits()
   claim every method {
     @tape.machine.bar == old @tape.machine.bar and @tape.kept() == (old @tape).kept()
   }
 
-pub fn Demo.new(puzzle: Puzzle) -> Demo {
-  claim result.tape.machine.bar == puzzle.solution.bar
-  claim result.tape.kept() == puzzle.solution.route and result.tape.machine.route.is_empty()
+pub fn Demo.new(subject: Subject, made: Machine) -> Demo {
+  claim result.subject == subject and result.tape.machine.bar == made.bar
+  claim result.tape.kept() == made.route and result.tape.machine.route.is_empty()
 
-  var tape = Tape.new(puzzle.solution)
+  var tape = Tape.new(made)
   tape.rewind()
-  Demo { tape }
+  Demo { subject, tape }
 }
 
 // Takes the next step, and stops playing at the end.

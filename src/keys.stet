@@ -50,7 +50,7 @@ pub fn press(edit state: App, key: Key) {
   claim state.has_other_work_of(old state)
 
   // Moving between designs and looking at things lose no work, and earn nothing.
-  claim if key is :char('n' | 'p' | ']' | '[' | 'v' | 't' | '?' | 'm') | :escape {
+  claim if key is :char('n' | 'p' | ']' | '[' | 'v' | 't' | '?' | 'm' | 'B') | :escape {
     state.has_work_of(old state)
   }
 
@@ -90,7 +90,8 @@ pub fn press(edit state: App, key: Key) {
     :char('v') => state.change_look()
     :char('t') => state.has_letters = not state.has_letters
     :char('?') => state.is_help_open = true
-    :char('m') => state.toggle_demo()
+    :char('m') => state.toggle_demo(:machine)
+    :char('B') => state.toggle_demo(:best)
     :escape => state.demo = none
     else => if edit state.demo is some(shown) {
       watch(edit shown, key)

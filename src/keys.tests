@@ -97,7 +97,7 @@ test "any other key does nothing" {
   before = after(typed)
   var unused: List<Key> = [:page_up, :page_down, :insert, :function(1), :char('é')]
   for code in u8(' ')..=u8('~') {
-    if not used.has(code) and not "np[]vt?m".has(code) { unused.push(:char(Char(code))) }
+    if not used.has(code) and not "np[]vt?mB".has(code) { unused.push(:char(Char(code))) }
   }
 
   for key in unused {
@@ -114,7 +114,7 @@ test "the keys for any time work in each phase, and leave the work alone" {
   expect after(typed + "]][").id == DesignId { level: :neighbors, number: 1 }
   expect ["v", "vv", "vvv"].map(more => after(typed + more).look) == [:design, :stitches, :both]
   expect after(typed + "t").has_letters and after(typed + "?").is_help_open
-  expect after(typed + each("np", "][", "v", "t", "?x", "m")).game == before.game
+  expect after(typed + each("np", "][", "v", "t", "?x", "m", "B")).game == before.game
 }
 
 test "stepping through the machine's route stops it playing" {
@@ -136,6 +136,14 @@ test "needles with no route are kept too, and so is a best cost" {
 
   state = after(solving + "\txhhhhhhhxhhhhhhhxnp")
   expect state.needles() == "" and state.game.best() == 15
+}
+
+test "m and B switch straight between the two routes, and each key goes back from its own" {
+  before = after(solving + "Uj")
+  expect after(solving + "UjmlB") == after(solving + "UjB")
+  expect after(solving + "UjBlm") == after(solving + "Ujm")
+  expect after(solving + "UjBllhjurx ").game == before.game
+  expect after(solving + "UjBl", [each(Key.char('B'), :escape)]) == before
 }
 
 // Few places, so that needles are often put back, and both ends, so that slides meet the frame.

@@ -4,6 +4,7 @@ import extra/tui { Frame, Run, Style }
 import ./app { App }
 import ./board { Board }
 import ./cloth { Cloth, Direction, Faults }
+import ./demo { Subject }
 import ./game { Game }
 import ./help
 import ./hoop
@@ -58,7 +59,7 @@ fn handle_events(edit state: App) {
     true
   })
 
-  // The machine's route waits while the help covers it.
+  // A route that's playing waits while the help covers it.
   if state.is_help_open { return }
   if edit state.demo is some(shown) and shown.is_playing and ui.every("demo", demo_step_time) {
     shown.advance()
@@ -107,7 +108,8 @@ fn page(state: App) -> Frame {
   )
   frame.put(1, below + 1, cost_line(machine, game), plain)
   frame.put_row(1, below + 2, [status(state)])
-  frame.put_row(1, below + 4, key_line(mode_keys(state)))
+  frame.put_row(1, below + 3, key_line(mode_keys(state)))
+  frame.put_row(1, below + 4, key_line(browsing_keys))
   frame.put_row(1, below + 5, key_line(shared_keys))
   frame
 }
@@ -168,10 +170,15 @@ fn scores(game: Game) -> Text {
   "{best}machine {game.puzzle.par()}"
 }
 
+table title(subject: Subject) -> Str {
+  :machine => "the machine's own route"
+  :best    => "your best route"
+}
+
 fn status(state: App) -> Run {
   if state.notice is some(text) { return Run { text, style: warning } }
-  if state.demo is not none {
-    return Run { text: "This is the machine's own route. Your work is safe.", style: aside }
+  if state.demo is some(shown) {
+    return Run { text: "This is {title(shown.subject)}. Your work is safe.", style: aside }
   }
 
   tape = state.game.tape
@@ -208,8 +215,9 @@ fn progress(faults: Faults) -> Text {
 }
 
 fn mode_keys(state: App) -> List<(Str, Str)> {
-  if state.demo is not none {
-    return [("← →", "step"), ("Space", "play or stop"), ("m", "back to your work")]
+  if state.demo is some(shown) {
+    back = if shown.subject is :best { "B" } else { "m" }
+    return [("← →", "step"), ("Space", "play or stop"), (back, "back to your work")]
   }
 
   match state.game.phase {
@@ -231,10 +239,14 @@ fn mode_keys(state: App) -> List<(Str, Str)> {
   }
 }
 
-const shared_keys: List<(Str, Str)> = [
+const browsing_keys: List<(Str, Str)> = [
   ("m", "machine's route"),
+  ("B", "best route"),
   ("n p", "design"),
   ("[ ]", "level"),
+]
+
+const shared_keys: List<(Str, Str)> = [
   ("v", "view"),
   ("t", "letters"),
   ("?", "help"),

@@ -91,6 +91,9 @@ fn solving_keys(solution: Machine) -> Text {
   typed
 }
 
+// The keys that finish the first design, by another route than the machine's.
+const solving = "kyhhhhhhhrllllllllllllllg\rkkljjhjhjjjhkkl"
+
 fn Player.solves(edit self) -> ignorable Text { @types(solving_keys(@state.game.puzzle.solution)) }
 
 test "a design of each level can be finished from the keyboard" {
@@ -189,6 +192,9 @@ test "the status and the keys that are offered suit the moment" {
     ("r\rc", "The threads are cut", "c cut"),
     ("r\rl\t\r", "press R to sew your last one", "r redo"),
     ("m", "the machine's own route", "Space play or stop"),
+    ("B", "There's no best yet", "B best route"),
+    ("mB", "There's no best yet", "m back to your work"),
+    ("{solving}B", "This is your best route", "B back to your work"),
   )
 
   var player = Player.new()
@@ -257,6 +263,20 @@ test "the machine's route isn't given away until it's played, and then it stops 
   expect player.types("").contains("Cost   15 for") and player.state.demo?.is_playing == false
 }
 
+test "the best route is shown as the machine's is, even after a new step" {
+  var player = Player.new()
+  before = player.types("{solving}Uj")
+  expect player.types("B").contains("Route\n Cost   0 for")
+  expect player.types("lllh").contains("Route  ↑↑\n Cost   2 for")
+  player.expect_true_screen()
+
+  player.types(each(" ", "\r"))
+  player.waits(20)
+  expect player.types("").contains("Route  ↑↑→↓↓←↓←↓↓↓←↑↑→\n Cost   15 for")
+  expect onlooker.look_at(player.screen()).thick == player.state.game.puzzle.design()
+  expect player.types("B") == before
+}
+
 test "the next design's route isn't given away" {
   var player = Player.new()
   expect not player.types("mn").contains("own route")
@@ -310,9 +330,9 @@ test "all of the help fits, and the key that closes it does nothing else" {
   expect player.types(each("r", "q")) == before and not player.session.has_quit()
 }
 
-const all_keys = "hjklrygbx<>\r\tc126uURmn[]vt? "
+const all_keys = "hjklrygbx<>\r\tc126uURmBn[]vt? "
 
-type Typed = Int where 0 <= it < 28
+type Typed = Int where 0 <= it < 29
 
 test "no keys break the screen, or win without sewing the design" (
   typed: List<Typed>,
