@@ -3,6 +3,7 @@ import ./bar { Needle }
 import ./demo { Demo, Subject }
 import ./game { Action, Game }
 import ./level { Level }
+import ./listing { Entry, Listing }
 import ./machine { Step }
 import ./puzzle { DesignNumber, Puzzle }
 
@@ -18,6 +19,8 @@ pub type App {
   shelf: Map<DesignId, Game> = Map(),
   // While this is there, it's shown in place of the player's own work.
   pub demo: Demo? = none,
+  // While this is there, it covers the cloth.
+  pub list: Listing? = none,
   pub readonly look: Look = :both,
   pub has_letters: Bool = false,
   // Whether the terminal has only 16 colors.
@@ -113,11 +116,29 @@ pub fn App.change_level(edit self, offset: Int) {
   }
 }
 
-fn App.open(edit self, id: DesignId) {
+pub fn App.show_list(edit self) {
+  // The list has just the designs with work, each with its own best cost and the machine's.
+  claim @list is some(shown) and every entry: Entry {
+    shown.entries.has(entry)
+      == (@work_on(entry.id) is some(game) and identical(entry, entry_for(entry.id, game)))
+  }
+
+  var entries =
+    @shelf.filter_map((id, game) => if game.is_started() { entry_for(id, game) } else { none })
+  if @game.is_started() { entries.push(entry_for(@id, @game)) }
+  @list = Listing.new(entries, @id)
+}
+
+fn entry_for(id: DesignId, game: Game) -> Entry {
+  Entry { id, best: game.best(), par: game.puzzle.par() }
+}
+
+pub fn App.open(edit self, id: DesignId) {
   claim @id == id and @has_work_of(old self)
 
   if @game.is_started() { @shelf[@id] = @game }
   @game = @shelf.swap_remove(id) else id.new_game()
   @id = id
   @demo = none
+  @list = none
 }

@@ -21,7 +21,7 @@ pub fn text() -> Text {
 
     ━×━ is outside the design, so undo it. ━!b should be blue, so sew over it.
     m shows the machine's needles, and its route if you step through it.
-    B shows your best route in the same way.
+    B shows your best route in the same way. o lists the designs with work.
     v shows the design or the stitches alone, and t labels each with its color.
 
     Press a key to go back.

@@ -4,6 +4,7 @@ import ./app { App }
 import ./cloth { Direction, Thread }
 import ./demo { Demo }
 import ./game { Action }
+import ./listing
 import ./machine
 
 table arrow(key: Key) -> Direction? {
@@ -50,11 +51,13 @@ pub fn press(edit state: App, key: Key) {
   claim state.has_other_work_of(old state)
 
   // Moving between designs and looking at things lose no work, and earn nothing.
-  claim if key is :char('n' | 'p' | ']' | '[' | 'v' | 't' | '?' | 'm' | 'B') | :escape {
+  claim if key is :char('n' | 'p' | ']' | '[' | 'v' | 't' | '?' | 'm' | 'B' | 'o') | :escape {
     state.has_work_of(old state)
   }
 
-  claim if old state.is_help_open or old state.demo is not none { state.has_work_of(old state) }
+  claim if old state.is_help_open or old state.demo is not none or old state.list is not none {
+    state.has_work_of(old state)
+  }
 
   // No key loses or raises the best cost.
   claim if (old state).best_on(old state.id) is some(earlier) {
@@ -82,6 +85,8 @@ pub fn press(edit state: App, key: Key) {
     return
   }
 
+  if state.list is not none { return browse(edit state, key) }
+
   match key {
     :char('n') => state.change_design(1)
     :char('p') => state.change_design(-1)
@@ -92,12 +97,26 @@ pub fn press(edit state: App, key: Key) {
     :char('?') => state.is_help_open = true
     :char('m') => state.toggle_demo(:machine)
     :char('B') => state.toggle_demo(:best)
+    :char('o') => state.show_list()
     :escape => state.demo = none
     else => if edit state.demo is some(shown) {
       watch(edit shown, key)
     } else {
       play(edit state, key)
     }
+  }
+}
+
+fn browse(edit state: App, key: Key) {
+  edit list = state.list else return
+  match key {
+    :up | :char('k') => list.move(-1)
+    :down | :char('j') => list.move(1)
+    :page_up => list.move(-listing.screenful)
+    :page_down => list.move(listing.screenful)
+    :enter => if list.chosen() is some(id) { state.open(id) }
+    :char('o') | :escape => state.list = none
+    else => {}
   }
 }
 

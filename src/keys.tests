@@ -97,7 +97,7 @@ test "any other key does nothing" {
   before = after(typed)
   var unused: List<Key> = [:page_up, :page_down, :insert, :function(1), :char('é')]
   for code in u8(' ')..=u8('~') {
-    if not used.has(code) and not "np[]vt?mB".has(code) { unused.push(:char(Char(code))) }
+    if not used.has(code) and not "np[]vt?mBo".has(code) { unused.push(:char(Char(code))) }
   }
 
   for key in unused {
@@ -114,7 +114,7 @@ test "the keys for any time work in each phase, and leave the work alone" {
   expect after(typed + "]][").id == DesignId { level: :neighbors, number: 1 }
   expect ["v", "vv", "vvv"].map(more => after(typed + more).look) == [:design, :stitches, :both]
   expect after(typed + "t").has_letters and after(typed + "?").is_help_open
-  expect after(typed + each("np", "][", "v", "t", "?x", "m", "B")).game == before.game
+  expect after(typed + each("np", "][", "v", "t", "?x", "m", "B", "o")).game == before.game
 }
 
 test "stepping through the machine's route stops it playing" {
@@ -144,6 +144,44 @@ test "m and B switch straight between the two routes, and each key goes back fro
   expect after(solving + "UjBlm") == after(solving + "Ujm")
   expect after(solving + "UjBllhjurx ").game == before.game
   expect after(solving + "UjBl", [each(Key.char('B'), :escape)]) == before
+}
+
+fn App.selection(self) -> Int? { (try @list).chosen()?.number }
+
+test "the selection begins on the open design if it's listed, and otherwise on the first" {
+  expect after("nrnrnrpo").selection() == 3
+  expect after("nrnrnrno").selection() == 2 and after("nrnrnrxo").selection() == 2
+  expect after("o", [:down, :page_down, :up, :enter]) == after("o")
+}
+
+test "the selection moves by one or by a screenful, and stops at the ends" {
+  (moves, number): (List<Key>, Int) = each(
+    ([:down, :char('j')], 3),
+    ([:up], 1),
+    ([:page_down, :up, :char('k')], 17),
+    ([:page_down, :page_down], 37),
+    ([:page_down, :page_down, :page_down, :down], 40),
+    ([:page_down, :down, :page_up], 2),
+    ([:down, :page_up], 1),
+  )
+
+  expect after("rn".repeat(40) + "o", moves).selection() == number
+}
+
+test "Enter opens the selected design, and o or Esc goes back to what was shown" {
+  expect after("rnbmok\n") == after("rnbp") and after("rnbmo\n") == after("rnb")
+
+  typed = each("rllb", sewing, watching)
+  expect after(typed + "oj", [each(Key.char('o'), :escape)]) == after(typed)
+}
+
+test "any other key does nothing in the list" {
+  var unused: List<Key> = [:left, :right, :home, :end, :tab, :backspace, :delete]
+  for code in u8(' ')..=u8('~') {
+    if not "jko".has(code) { unused.push(:char(Char(code))) }
+  }
+
+  expect after("rnrnrpo", [each(unused)]) == after("rnrnrpo")
 }
 
 // Few places, so that needles are often put back, and both ends, so that slides meet the frame.

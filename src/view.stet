@@ -10,6 +10,7 @@ import ./help
 import ./hoop
 import ./keys
 import ./level
+import ./list_page
 import ./machine { Machine, Step }
 
 // The page is the hoop, with two lines above it and six below.
@@ -59,8 +60,8 @@ fn handle_events(edit state: App) {
     true
   })
 
-  // A route that's playing waits while the help covers it.
-  if state.is_help_open { return }
+  // A route that's playing waits while the help or the list covers it.
+  if state.is_help_open or state.list is not none { return }
   if edit state.demo is some(shown) and shown.is_playing and ui.every("demo", demo_step_time) {
     shown.advance()
   }
@@ -76,6 +77,12 @@ fn page(state: App) -> Frame {
   )
   if state.is_help_open {
     for row, line in help.text().lines() { frame.put(1, 2 + row, line, plain) }
+    return frame
+  }
+
+  if state.list is some(list) {
+    frame.put_frame(0, 2, list_page.draw(list, page_width))
+    frame.put_row(1, page_height - 1, key_line(list_keys))
     return frame
   }
 
@@ -242,6 +249,7 @@ fn mode_keys(state: App) -> List<(Str, Str)> {
 const browsing_keys: List<(Str, Str)> = [
   ("m", "machine's route"),
   ("B", "best route"),
+  ("o", "list of designs"),
   ("n p", "design"),
   ("[ ]", "level"),
 ]
@@ -250,6 +258,14 @@ const shared_keys: List<(Str, Str)> = [
   ("v", "view"),
   ("t", "letters"),
   ("?", "help"),
+  ("q", "quit"),
+]
+
+const list_keys: List<(Str, Str)> = [
+  ("↑ ↓", "select"),
+  ("PgUp PgDn", "page"),
+  ("Enter", "open"),
+  ("o", "back"),
   ("q", "quit"),
 ]
 

@@ -192,6 +192,8 @@ test "the status and the keys that are offered suit the moment" {
     ("r\rc", "The threads are cut", "c cut"),
     ("r\rl\t\r", "press R to sew your last one", "r redo"),
     ("m", "the machine's own route", "Space play or stop"),
+    ("", "Put each needle on the hole", "o list of designs"),
+    ("o", "The list is empty", "Enter open"),
     ("B", "There's no best yet", "B best route"),
     ("mB", "There's no best yet", "m back to your work"),
     ("{solving}B", "This is your best route", "B back to your work"),
@@ -330,9 +332,9 @@ test "all of the help fits, and the key that closes it does nothing else" {
   expect player.types(each("r", "q")) == before and not player.session.has_quit()
 }
 
-const all_keys = "hjklrygbx<>\r\tc126uURmBn[]vt? "
+const all_keys = "hjklrygbx<>\r\tc126uURmBon[]vt? "
 
-type Typed = Int where 0 <= it < 29
+type Typed = Int where 0 <= it < 30
 
 test "no keys break the screen, or win without sewing the design" (
   typed: List<Typed>,
@@ -345,7 +347,7 @@ test "no keys break the screen, or win without sewing the design" (
     game = player.state.game
     expect screen.contains("Every Needle at Once")
     if screen.contains("Finished") { expect game.tape.machine.sewn == game.puzzle.design() }
-    if not player.state.is_help_open { player.expect_true_screen() }
+    if not player.state.is_help_open and player.state.list is none { player.expect_true_screen() }
   }
 }
 
@@ -381,12 +383,13 @@ test "q quits from a small terminal, even if the help was open" {
 }
 
 // Something that a player may do, besides quitting.
-type Happening = key(Typed) | help | resize(is_wide: Bool, is_tall: Bool) | wait
+type Happening = key(Typed) | help | list | resize(is_wide: Bool, is_tall: Bool) | wait
 
 fn Player.goes_through(edit self, happening: Happening) {
   match happening {
     :key(at) => @types(all_keys[at..at + 1])
     :help => @types("?")
+    :list => @types("o")
     :resize(is_wide, is_tall) =>
       @resizes((if is_wide { 79 } else { 78 }, if is_tall { 24 } else { 23 }))
     :wait => @waits(1)
@@ -427,12 +430,12 @@ test "keys count exactly while the page is shown, and time while the cloth is" (
   var steady = Player { state: copy player.state, session: ui.Session.new((80, 24)) }
   steady.types("")
 
-  // A quick run draws few inputs, so each begins with some time at one of the three screens.
-  opening: List<Happening> = [each(Happening.wait, :help, :resize(false, true)), :wait]
+  // A quick run draws few inputs, so each begins with some time at one of the four screens.
+  opening: List<Happening> = [each(Happening.wait, :help, :list, :resize(false, true)), :wait]
   for happening in opening + happenings.first_items(12) {
     screen = player.types("")
     is_seen = match happening {
-      :key(_) | :help => screen.contains("Every Needle at Once")
+      :key(_) | :help | :list => screen.contains("Every Needle at Once")
       :wait => screen.contains("╭")
       :resize(_, _) => false
     }
@@ -536,4 +539,67 @@ test "R and End count a finish that they sew past" {
 
   screen = player.types(each("R", "\x1b[F"))
   expect screen.contains("Cost   16 for") and screen.contains("your best 15 · machine 15")
+}
+
+// Returns the heading and the entries, with single spaces.
+fn listed(screen: Str) -> List<Text> {
+  screen.lines()
+    .filter(line => line.contains("machine") or line.contains("started"))
+    .map(line => line.words().list().join(" "))
+}
+
+test "the list is in order of level and number, with each design's standing" {
+  var player = Player.new(:leap)
+  player.types("r")
+  for (id, typed) in [
+    (DesignId { level: :overlay, number: 170 }, "kkhhhhhhhbllrllllllyllb\rhhjjllljlklllkkhhh"),
+    (DesignId { level: :echo, number: 10 }, "g"),
+    (DesignId { level: :echo, number: 2 }, "kkkhhrllllllllllb\rjkjjhjhhhhjhjj"),
+    (DesignId { level: :echo, number: 4 }, "r\r\tx"),
+    (DesignId { level: :echo, number: 1 }, solving),
+  ] {
+    player.state.open(id)
+    player.types(typed)
+  }
+
+  expect listed(player.types("oj")) == [
+    "2 started · 1 finished · 1 matched · 1 beaten",
+    "echo 1 best 15 machine 15 matched",
+    "> echo 2 best 14 machine 12 finished",
+    "echo 10 machine {Puzzle.new(:echo, 10).par()} started",
+    "overlay 170 best 18 machine 19 beaten",
+    "leap 1 machine 24 started",
+  ]
+}
+
+test "the longest design number leaves its line whole" {
+  var player = Player.new(:neighbors, Int.max_value())
+  par = player.state.game.puzzle.par()
+  player.solves()
+  expect listed(player.types("o"))[1]
+    == "> neighbors {Int.max_value()} best {par} machine {par} matched"
+}
+
+table ListKey | typed: Str {
+  up          | "k"
+  down        | "j"
+  page_up     | "\x1b[5~"
+  page_down   | "\x1b[6~"
+}
+
+test "a screenful of the list is shown, with the selection in it" (moves: List<ListKey>) {
+  var player = Player.new(size: (79, 24))
+  for _ in 0..40 {
+    player.state.act(:put_needle(:red))
+    player.state.change_design(1)
+  }
+
+  player.types("po")
+  for move in moves.first_items(20) {
+    lines = listed(player.types(move.typed))
+    id = player.state.list?.chosen() else panic("the list has a selection")
+    expect lines.size == 1 + 18
+    expect lines.filter(line => line.starts_with(">")).map(line => line.split(' ').get(2))
+      == ["{id.number}"]
+  }
 }
