@@ -1,4 +1,5 @@
 // The needle bar, as the player sets it up before the first stitch.
+import json { Json }
 import ./cloth { Direction, Hole, Thread }
 
 pub const max_needles = 6
@@ -18,9 +19,12 @@ pub type Bar { pub readonly row: Row, pub readonly needles: List<Needle> = [] }
   claim @needles.size <= max_needles
 
   // The needles are in order from the left, and no two share a place.
+  // allow(slow-guard): The claim above is tested first, so there are six at most.
   claim every right in 0..@needles.size {
     every left in 0..right { @needles[left].column < @needles[right].column }
   }
+
+pub Bar is Json
 
 pub fn Bar.new(row: Row) -> Bar { Bar { row } }
 

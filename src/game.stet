@@ -59,6 +59,32 @@ pub fn Game.new(take puzzle: Puzzle) -> Game {
   Game { puzzle, tape: Tape.new(Machine.new(setup)), old_needles: OldNeedles.new(setup) }
 }
 
+// Returns the game with these parts, or none if they break its rules.
+pub fn Game.restore(
+  take puzzle: Puzzle,
+  take tape: Tape,
+  take old_needles: OldNeedles,
+  phase: Phase,
+  cursor: Column,
+  take best_try: Machine?,
+) -> Game? {
+  claim if result is some(game) { identical(game.puzzle, old puzzle) }
+
+  made = tape.machine
+  suits_phase = match phase {
+    :threading => made.route.is_empty()
+    :sewing => not made.bar.needles.is_empty() and old_needles == OldNeedles.new(made.bar)
+  }
+
+  kept = made.route + tape.undone.reversed()
+  if not suits_phase or not machine.is_in_turn(kept, old_needles.bar.needles.size) { return none }
+
+  // The best has to finish the design, and a finished cloth has to have been counted.
+  if best_try is some(best) and not cloth.looks_like(best.sewn, puzzle.design()) { return none }
+  if cloth.looks_like(made.sewn, puzzle.design()) and is_cheaper(made, best_try) { return none }
+  Game { puzzle, tape, old_needles, phase, cursor, best_try }
+}
+
 pub fn Game.is_started(self) -> Bool {
   claim result == @has_work()
 

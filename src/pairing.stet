@@ -1,6 +1,7 @@
 // Which needle has each pause of a kept route, once the needles have been changed.
 part pairing_rules
 
+import json { Json }
 import ./bar { Bar }
 import ./cloth { Direction }
 import ./machine { NeedleIndex, Step }
@@ -9,6 +10,8 @@ import ./machine { NeedleIndex, Step }
 // `slides` are those that have carried their places along since, perhaps off the cloth. They're
 // listed, since the places have no bound and a running total could overflow.
 pub type OldNeedles { pub readonly bar: Bar, pub readonly slides: List<Direction> = [] }
+
+pub OldNeedles is Json
 
 pub fn OldNeedles.new(take bar: Bar) -> OldNeedles { OldNeedles { bar } }
 

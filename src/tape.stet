@@ -22,7 +22,9 @@ pub spec fn Tape.is_stuck(self) -> Bool {
   @undone.last() is some(next) and not machine.allows(@machine.bar, @machine.route, next)
 }
 
-pub fn Tape.new(take machine: Machine) -> Tape { Tape { machine } }
+pub fn Tape.new(take machine: Machine, take undone: List<Step> = []) -> Tape {
+  Tape { machine, undone }
+}
 
 // Returns the number of steps in the kept route.
 pub fn Tape.size(self) -> Int { @machine.route.size + @undone.size }

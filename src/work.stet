@@ -1,0 +1,67 @@
+// The player's work on one design, and the form in which it's saved.
+import json { Json }
+import ./app { DesignId }
+import ./bar { Bar, Column }
+import ./game { Game, Phase }
+import ./machine { Machine, Step }
+import ./pairing { OldNeedles }
+import ./puzzle { Puzzle }
+import ./tape { Tape }
+
+pub type Work { pub readonly id: DesignId, pub readonly game: Frozen<Game> }
+  claim identical(@game.puzzle, Puzzle.new(@id.level, @id.number))
+
+pub fn Work.new(id: DesignId, take game: Game) -> Work {
+  proved require identical(game.puzzle, Puzzle.new(id.level, id.number))
+
+  Work { id, game: Frozen.of(game) }
+}
+
+// No cloth or cost is saved. They come from sewing the steps again, so a file can't lie about them.
+data SavedWork {
+  design: DesignId,
+  phase: Phase,
+  cursor: Column,
+  sewn: SavedTry,
+  undone: List<Step>,
+  old_needles: OldNeedles,
+  best: SavedTry?,
+}
+
+data SavedTry { bar: Bar, route: List<Step> }
+
+SavedWork is Json { is_saved = true }
+
+fn SavedTry.of(made: Machine) -> SavedTry { SavedTry { bar: made.bar, route: made.route } }
+
+fn SavedTry.sew(self) -> Machine? {
+  machine.sew(@bar, @route) catch _ { none }
+}
+
+pub fn Work.encode(self) -> Text {
+  json.encode(SavedWork {
+    design: @id,
+    phase: @game.phase,
+    cursor: @game.cursor,
+    sewn: SavedTry.of(@game.tape.machine),
+    undone: @game.tape.undone,
+    old_needles: @game.old_needles,
+    best: @game.best_try.map(made => SavedTry.of(made)),
+  })
+}
+
+// Returns none unless `contents` is work on this design that keeps the game's rules.
+pub fn Work.decode(id: DesignId, contents: [u8]) -> Work? {
+  claim if result is some(work) { work.id == id }
+
+  saved = json.decode_saved<SavedWork>(contents) catch _ { return none }
+  if saved.design != id { return none }
+
+  tape = Tape.new(try saved.sewn.sew(), saved.undone)
+  best_try: Machine? = if saved.best is some(best) { try best.sew() } else { none }
+  puzzle = Puzzle.new(id.level, id.number)
+  Work.new(
+    id,
+    try Game.restore(puzzle, tape, saved.old_needles, saved.phase, saved.cursor, best_try),
+  )
+}
