@@ -85,6 +85,20 @@ pub fn Game.restore(
   Game { puzzle, tape, old_needles, phase, cursor, best_try }
 }
 
+// Returns this game with the lower of the two bests. On a tie, the earlier one stays.
+pub fn Game.with_best_of(self, earlier: Game) -> Game {
+  proved require identical(@puzzle, earlier.puzzle)
+  claim result.is_but_for_best(self)
+  claim if @best() is some(mine) and (earlier.best() else mine + 1) > mine {
+    identical(result.best_try, @best_try)
+  } else {
+    identical(result.best_try, earlier.best_try)
+  }
+
+  if @best_try is some(made) and is_cheaper(made, earlier.best_try) { return self }
+  Game { ..self, best_try: earlier.best_try }
+}
+
 pub fn Game.is_started(self) -> Bool {
   claim result == @has_work()
 

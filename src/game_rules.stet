@@ -7,6 +7,15 @@ pub spec fn Game.has_work(self) -> Bool {
   @tape.machine.bar.needles.size > 0 or @tape.kept().size > 0 or @best_try is not none
 }
 
+// Whether this is the same game as `other`, apart from the best try.
+pub spec fn Game.is_but_for_best(self, other: Game) -> Bool {
+  identical(@puzzle, other.puzzle)
+    and identical(@tape, other.tape)
+    and @old_needles == other.old_needles
+    and @phase == other.phase
+    and @cursor == other.cursor
+}
+
 // The kept route, with each pause given to its needle on the bar as it is now.
 pub spec fn Game.settled_route(self) -> [Step] {
   @old_needles.route_for(@tape.kept(), @tape.machine.bar)

@@ -17,6 +17,20 @@ pub fn Work.new(id: DesignId, take game: Game) -> Work {
   Work { id, game: Frozen.of(game) }
 }
 
+// Returns what to save in place of `earlier`, which may be another window's.
+pub fn Work.over(self, earlier: Work?) -> Work {
+  proved require if earlier is some(other) { other.id == @id }
+  claim result.id == @id and result.game.is_but_for_best(@game)
+
+  // No save raises or loses a best, whether it's the saved one or this window's.
+  claim if @game.best() is some(mine) { result.game.best() is some(cost) and cost <= mine }
+  claim if earlier?.game.best() is some(saved) {
+    result.game.is_started() and result.game.best() is some(cost) and cost <= saved
+  }
+
+  Work.new(@id, @game.with_best_of((earlier else return self).game))
+}
+
 // No cloth or cost is saved. They come from sewing the steps again, so a file can't lie about them.
 data SavedWork {
   design: DesignId,
