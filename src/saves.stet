@@ -50,6 +50,7 @@ fn design_in(name: Str) -> DesignId? {
 pub data Loaded {
   works: List<Work> = [],
   last: DesignId? = none,
+  has_set_aside: Bool = false,
   // Whether some saved work is left out, because it couldn't be read.
   is_partial: Bool = false,
 }
@@ -63,22 +64,79 @@ pub fn load() -> Loaded {
 fn Loaded.read_folder(edit self) {
   folder = Folder.open_to_edit(location())
   ids = folder.list_names().filter_map(name => design_in(name))
-  files = ids.map(id => (id, folder.read(file_name(id))))
+  files = ids.map(id => (id, glance(folder, file_name(id))))
 
   // Nearly all of the time goes to inventing the designs.
-  @works =
-    parallel.map(files, ((id, contents)) => Work.decode(id, contents)).filter_map(work => work)
-  @last = read(folder, last_name, contents => decode_last(contents))
+  works = parallel.map(files, ((id, contents)) => Work.decode(id, try contents))
+  @works = works.filter_map(work => work)
+  @last = if glance(folder, last_name) is some(contents) { decode_last(contents) } else { none }
+  if @works.size == ids.size and (@last is not none or not folder.exists(last_name)) { return }
+
+  // The rest are read again under the lock, as another window may have replaced them by now.
+  _lock = folder.lock(lock_wait)
+  for at, id in ids {
+    if works[at] is not none { continue }
+    found = read_work(folder, id, edit @has_set_aside) catch _ {
+      @is_partial = true
+      continue
+    }
+
+    if found is some(work) { @works.push(work) }
+  }
+
+  @last = read_last(folder, edit @has_set_aside)
 }
 
-fn read<T: Owned>(folder: Folder, name: Str, decode: fn([u8]) -> T?) -> T? {
-  contents = folder.read(name) catch io.Error { reason: :missing, .. } { return none }
-  decode(contents) else fail folder.error(name, :invalid)
+// Reads a file without the lock. What went wrong, if anything, is found out by reading it again.
+fn glance(folder: Folder, name: Str) -> List<u8>? {
+  folder.read(name) catch _ { none }
+}
+
+fn read_work(folder: Folder, id: DesignId, edit has_set_aside: Bool) -> Work? {
+  claim if succeeds and result is some(work) { work.id == id }
+
+  read_or_set_aside(
+    folder,
+    file_name(id),
+    edit has_set_aside,
+    contents => Work.decode(id, contents),
+  )
+}
+
+fn read_last(folder: Folder, edit has_set_aside: Bool) -> DesignId? {
+  read_or_set_aside(folder, last_name, edit has_set_aside, contents => decode_last(contents))
+}
+
+// Returns what a file holds, or none if its name is now free. The caller holds the lock.
+fn read_or_set_aside<T: Owned>(
+  folder: Folder,
+  name: Str,
+  edit has_set_aside: Bool,
+  decode: fn([u8]) -> T?,
+) -> T? {
+  found = decode(folder.read(name)) catch e {
+    match e.reason {
+      :missing => return none
+      :denied | :is_folder | :link | :not_file => none
+      // This may pass, and the file may hold a best, so it's neither moved nor saved over.
+      else => fail e
+    }
+  }
+
+  if found is none {
+    var number = 1
+    while folder.exists("{name}.damaged-{number}") { number += 1 }
+    folder.rename_new(name, "{name}.damaged-{number}")
+    has_set_aside = true
+  }
+
+  found
 }
 
 pub data Outcome {
   // The designs whose work is now safely on the disk.
   saved: Set<DesignId> = Set(),
+  has_set_aside: Bool = false,
   failure: io.Error? = none,
 }
 
@@ -107,13 +165,13 @@ fn Outcome.write_folder(edit self, works: [Work], last: DesignId) {
 }
 
 fn Outcome.stage_last(edit self, edit batch: SaveBatch, folder: Folder, design: DesignId) {
-  _ = read(folder, last_name, contents => decode_last(contents))
+  _ = read_last(folder, edit @has_set_aside)
   batch.stage(folder, last_name, SaveOptions {}, add => add(json.encode(LastDesign { design })))
 }
 
 fn Outcome.stage_work(edit self, edit batch: SaveBatch, folder: Folder, work: Work) {
   name = file_name(work.id)
-  merged = work.over(read(folder, name, contents => Work.decode(work.id, contents)))
+  merged = work.over(read_work(folder, work.id, edit @has_set_aside))
   if merged.game.is_started() {
     batch.stage(folder, name, SaveOptions {}, add => add(merged.encode()))
   } else {

@@ -103,3 +103,86 @@ test "windows that save at once keep all their designs, and the lowest best" {
     if work.game.best() is some(cost) { expect kept.game.best() is some(best) and best <= cost }
   }
 }
+
+test "a damaged file is set aside as it's loaded, and costs only what it held" {
+  saves("nr")
+  saves(solving)
+  name = each("echo-1.json", "last.json")
+  io.save("data/needles/{name}", "moth")
+
+  expected = if name == "last.json" {
+    Loaded { works: [after(solving), after("nr")] }
+  } else {
+    Loaded { works: [after("nr")], last: first }
+  }
+
+  expect load() == Loaded { ..expected, has_set_aside: true } and load() == expected
+  expect io.read_text("data/needles/{name}.damaged-1") == "moth"
+}
+
+test "a file that's damaged during play is set aside, and never over an earlier one" {
+  saves("b")
+  name = each("echo-1.json", "last.json")
+  for damage in ["moth", "rust"] {
+    io.save("data/needles/{name}", damage)
+    expect save([after("r")], first) == Outcome { saved: Set.of([first]), has_set_aside: true }
+  }
+
+  expect load() == Loaded { works: [after("r")], last: first }
+  expect [1, 2].map(n => io.read_text("data/needles/{name}.damaged-{n}")) == ["moth", "rust"]
+}
+
+test "a damaged file isn't removed with its design's work" {
+  saves("r")
+  io.save("data/needles/echo-1.json", "moth")
+  expect save([after("rx")], first).has_set_aside
+  expect io.read_text("data/needles/echo-1.json.damaged-1") == "moth"
+}
+
+test "what isn't a file that can be read is set aside too" {
+  saves("nr")
+  path: Path = "data/needles/echo-1.json"
+  match each("folder", "link", "pipe", "secret") {
+    "folder" => io.make_folders(path)
+    "link" => file_details.make_symlink("nowhere", path)
+    "pipe" => file_details.make_pipe(path, 0o600)
+    else => {
+      io.save(path, "moth")
+      file_details.chmod(path, 0o200)
+    }
+  }
+
+  expect load() == Loaded { works: [after("nr")], last: after("nr").id, has_set_aside: true }
+  saves("r")
+}
+
+test "a damaged file that can't be set aside is left out, and isn't saved over" {
+  saves("nr")
+  io.save("data/needles/echo-1.json", "moth")
+  file_details.chmod("data/needles", 0o500)
+  expect load() == Loaded { works: [after("nr")], last: after("nr").id, is_partial: true }
+  expect save([after("r")], first).saved.is_empty()
+  expect io.read_text("data/needles/echo-1.json") == "moth"
+}
+
+test "a failing disk doesn't get good work set aside, or left out in silence" {
+  saves(solving)
+  loaded = simulate(() => load())
+  expect loaded.is_partial or loaded.works == [after(solving)]
+  expect load() == Loaded { works: [after(solving)], last: first }
+}
+
+test "windows that meet the same damage neither destroy it nor set each other's work aside" {
+  saves("r")
+  io.save("data/needles/echo-1.json", "moth")
+  outcomes = simulate(() => tasks.map([after(solving), after("b")], work => {
+    _ = load()
+    save([work], first)
+  }))
+
+  Disk.restart(Sim.below(9))
+  works = load().works
+  if outcomes[0].saved.has(first) { expect works.map(work => work.game.best()) == [15] }
+  expect io.read_text("data/needles/echo-1.json.damaged-1") == "moth"
+  expect not io.exists("data/needles/echo-1.json.damaged-2")
+}
