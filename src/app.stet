@@ -6,6 +6,7 @@ import ./level { Level }
 import ./listing { Entry, Listing }
 import ./machine { Step }
 import ./puzzle { DesignNumber, Puzzle }
+import ./work { Work }
 
 pub data DesignId { level: Level, number: DesignNumber }
 
@@ -15,8 +16,11 @@ pub type Look = both | design | stitches
 pub type App {
   pub readonly id: DesignId,
   pub readonly game: Game,
-  // The other designs that the player has started, as they were left.
-  shelf: Map<DesignId, Game> = Map(),
+  // The other designs that the player has started, as they were left. They're frozen because the
+  // whole state is copied at each key.
+  shelf: Map<DesignId, Frozen<Game>> = Map(),
+  // The designs whose work has changed since it was last taken to be saved.
+  changed: Set<DesignId> = Set(),
   // While this is there, it's shown in place of the player's own work.
   pub demo: Demo? = none,
   // While this is there, it covers the cloth.
@@ -37,7 +41,7 @@ pub type App {
 
 // The player's work on a design, whether it's the open one or not.
 spec fn App.work_on(self, id: DesignId) -> Game? {
-  found = if id == @id { some(@game) } else { @shelf.get(id) }
+  found = if id == @id { some(@game) } else { some((try @shelf.get(id)).value) }
   if found is some(game) and game.has_work() { found } else { none }
 }
 
@@ -63,21 +67,48 @@ pub spec fn App.has_other_work_of(self, before: App) -> Bool {
   }
 }
 
+// Whether just the designs whose work differs from that in `before` have been marked for saving.
+pub spec fn App.has_marked_changes_since(self, before: App) -> Bool {
+  every id: DesignId {
+    @changed.has(id) == (before.changed.has(id) or @work_on(id) != before.work_on(id))
+  }
+}
+
 fn DesignId.new_game(self) -> Game { Game.new(Puzzle.new(@level, @number)) }
 
-pub fn App.new(id: DesignId) -> App { App { id, game: id.new_game() } }
+// Opens a design, with the work that's `saved` on it and on the others.
+pub fn App.new(id: DesignId, saved: [Work] = []) -> App {
+  var shelf = Map<DesignId, Frozen<Game>>()
+  for work in saved {
+    if work.game.is_started() { shelf[work.id] = work.game }
+  }
+
+  game = shelf.swap_remove(id)?.value else id.new_game()
+  App { id, game, shelf }
+}
+
+// Returns what's to be saved. That includes a design whose work is now gone.
+pub fn App.take_changes(edit self) -> List<Work> {
+  claim @has_work_of(old self)
+
+  replace(edit @changed, Set()).map(id => {
+    Work.new(id, if id == @id { @game } else { @shelf.get(id)?.value else id.new_game() })
+  })
+}
 
 pub fn App.act(edit self, action: Action) {
   claim @id == old @id and @has_other_work_of(old self)
+  claim @has_marked_changes_since(old self)
 
   // The player is told if starting to sew has dropped a step, and only then.
   claim if action is :start_sewing and @game.tape.machine.bar.needles.size > 0 {
     (@notice is not none) == (@game.tape.kept().size < (old @game.tape).kept().size)
   }
 
-  steps = @game.tape.size()
+  before = copy @game
   @notice = @game.act(action)
-  if action is :start_sewing and @game.tape.size() < steps {
+  if @game != before and (before.is_started() or @game.is_started()) { @changed.add(@id) }
+  if action is :start_sewing and @game.tape.size() < before.tape.size() {
     @notice = "A needle is gone, so its pauses were dropped from your kept route."
   }
 }
@@ -136,8 +167,8 @@ fn entry_for(id: DesignId, game: Game) -> Entry {
 pub fn App.open(edit self, id: DesignId) {
   claim @id == id and @has_work_of(old self)
 
-  if @game.is_started() { @shelf[@id] = @game }
-  @game = @shelf.swap_remove(id) else id.new_game()
+  if @game.is_started() { @shelf[@id] = Frozen.of(@game) }
+  @game = @shelf.swap_remove(id)?.value else id.new_game()
   @id = id
   @demo = none
   @list = none

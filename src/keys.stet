@@ -59,6 +59,9 @@ pub fn press(edit state: App, key: Key) {
     state.has_work_of(old state)
   }
 
+  // Every change is marked for saving, and merely looking marks nothing.
+  claim state.has_marked_changes_since(old state)
+
   // No key loses or raises the best cost.
   claim if (old state).best_on(old state.id) is some(earlier) {
     state.best_on(old state.id) is some(cost) and cost <= earlier

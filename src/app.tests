@@ -1,0 +1,48 @@
+import /test/typist { solving }
+
+// Returns the numbers of the designs that are to be saved after `typed`, and not for `earlier`.
+fn changes(earlier: Str, typed: Str) -> List<Int> {
+  var state = typist.after(earlier)
+  _ = state.take_changes()
+  typist.types(edit state, typed)
+  state.take_changes().map(work => work.id.number)
+}
+
+test changes {
+  "", "rnnb"                   => [1, 3]
+  "r", "l"                     => [1]
+  "r", "xn"                    => [1]
+  "r\n", "\t"                  => [1]
+  solving, "mlmBlBvt?xnp][o\n" => []
+  "", "hjk<x\n"                => []  // There's no work here for the cursor to be part of.
+  "rl", "x"                    => []
+  "r\nkkk", "kr2R"             => []
+}
+
+const some_keys = "hlkrgx>\n\tc12uUrRnpo"
+
+type Typed = Int where 0 <= it < 19
+
+// Keeps what a player's changes leave saved, as the folder does.
+fn save_changes(edit state: App, edit files: Map<DesignId, Text>) {
+  for work in state.take_changes() { files[work.id] = work.encode() }
+}
+
+test "starting again leaves the work as looking at another design does" (
+  bursts: List<List<Typed>>,
+) {
+  var state = typist.after(each("", "rlg\n1l2k\t>", "{solving}uunr\nl\tx"))
+  var files = Map<DesignId, Text>()
+  for burst in bursts.first_items(6) {
+    save_changes(edit state, edit files)
+    for at in burst.first_items(10) { typist.types(edit state, some_keys[at..at + 1]) }
+  }
+
+  save_changes(edit state, edit files)
+  works = files.map((id, text) => Work.decode(id, text) else panic("it was set aside"))
+  var again = App.new(state.id, works)
+  state.change_level(1)
+  state.change_level(-1)
+  expect again.game == state.game and again.shelf == state.shelf
+  expect again.take_changes().is_empty()
+}
