@@ -4,16 +4,20 @@
 import cli
 import io
 import screen_io { ScreenIo }
+import tasks
 import terminal
 import extra/term_ui as ui
 import ./app { App, DesignId }
+import ./autosave { Outbox, Unsaved }
 import ./level { Level }
 import ./puzzle { DesignNumber }
+import ./saves
 import ./view
 
-// Every Needle at Once, an embroidery puzzle.
+// Every Needle at Once, an embroidery puzzle. With no arguments, it opens the design that you
+// were last on.
 data Options {
-  level: Level = :echo,   // echo, neighbors, overlay, rest, leap or sampler
+  level: Level?,          // echo, neighbors, overlay, rest, leap or sampler
   design: DesignNumber?,  // the number of the design, or else a random one
 }
 
@@ -25,33 +29,65 @@ const random_designs = 999
 // How long the program has to finish after a signal such as SIGTERM.
 const time_to_stop = 5s
 
-// Takes over the terminal, runs the view until it ends, and then puts the terminal back.
-fn run_on_screen(edit state: App) -> ui.Ending {
-  options = ui.Options { uses_mouse: false, uses_alt: false }
-  (ending, received) = terminal.full_screen(time_to_stop, screen => with ScreenIo = screen.io() {
-    ui.run(edit state, options, (edit draft, edit provider) => with ui.View = edit provider {
-      view.show(edit draft)
-    })
-  })
-
-  // If a signal stopped the program, it exits by that signal once main has returned.
-  if received is some(signal) { Signals.exit_with_signal(signal) }
-  ending
+fn Options.first_design(self, last: DesignId?) -> DesignId {
+  if @level is none and last is some(id) { return id }
+  DesignId { level: @level else :echo, number: @design else (1 + Random.below(random_designs)) }
 }
 
-fn main() -> u8 {
-  options = cli.read<Options>("needles") catch e { return cli.report(e) }
-  number = options.design else (1 + Random.below(random_designs))
-  var state = App.new(DesignId { level: options.level, number })
+fn start(options: Options) -> App {
+  loaded = saves.load()
+  var state = App.new(options.first_design(loaded.last), loaded.works)
   palette = terminal.palette(:output)
   state.has_letters = palette is :plain | :no_color
   state.has_few_colors = palette is :ansi16
-  ending = run_on_screen(edit state) catch e {
+  state
+}
+
+fn show_and_save(edit state: App) {
+  view.show(edit state)
+  autosave.post(edit state)
+
+  // A suspended program can't save, and would keep other windows out if it held the lock.
+  ui.on_event(event => {
+    if event is :key(:char('z'), :ctrl) { autosave.catch_up() }
+    false
+  })
+}
+
+// Runs the view until it ends, and returns the exit code.
+fn play(edit state: App) -> u8 {
+  options = ui.Options { uses_mouse: false, uses_alt: false }
+  with Outbox = Unsaved.new(state.id) {
+    ending = tasks.cancel_when(
+      () => ui.run(
+        edit state,
+        options,
+        (edit draft, edit provider) => with ui.View = edit provider { show_and_save(edit draft) },
+      ),
+      autosave.keep_saving,
+    )
+
+    failure = autosave.finish(edit state)
+    if failure is some(e) { Log.line("needles: your work is not saved: {e}") }
+    match ending {
+      :quit => if failure is none { 0 } else { 1 }
+      :interrupted => 130  // as a shell reports Ctrl-C
+    }
+  }
+}
+
+pub fn main() -> u8 {
+  options = cli.read<Options>("needles") catch e { return cli.report(e) }
+
+  // The last save is made before the terminal is put back, so that a second Ctrl-C can't stop it.
+  (exit_code, received) = terminal.full_screen(time_to_stop, screen => with ScreenIo = screen.io() {
+    var state = start(options)
+    play(edit state)
+  }) catch e {
     return io.report(1, "needles: can't use the terminal: {e}")
   }
 
-  match ending {
-    :quit => 0
-    :interrupted => 130  // as a shell reports Ctrl-C
-  }
+  // If a signal stopped the program, it exits by that signal once main has returned.
+  if received is some(signal) { Signals.exit_with_signal(signal) }
+  exit_code
 }

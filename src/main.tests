@@ -1,12 +1,19 @@
 // These tests run the real main on a fake terminal. Time is simulated, so waiting takes no time.
 import sockets { FakeSignals }
-import system { FakeEnv, FakeLog, FakeStdin, FakeStdout }
+import system { FakeDisk, FakeEnv, FakeLog, FakeStdin, FakeStdout }
 import unix { FakeTerminal }
 import extra/tui { Frame }
 import /test/onlooker
 import ./cloth { Thread }
 
-with Env = FakeEnv.new(),
+fn with_home() -> FakeEnv {
+  var env = FakeEnv.new()
+  env.vars["HOME"] = "home"
+  env
+}
+
+with Env = with_home(),
+  Fs, Disk, FileInfo, FileControl = FakeDisk.new(),
   Log = FakeLog.new(),
   Signals = FakeSignals.new(),
   Stdin = FakeStdin { input: [], stays_open: true },
@@ -46,7 +53,7 @@ test "the arguments choose the first design" {
   expect main() == 0 and Stdout.out.contains("level 5: leap · design 42")
 }
 
-test "with no arguments, it's a random design at the first level" {
+test "with no arguments and nothing saved, it's a random design at the first level" {
   run_as_written()
   (drawn, number) = each((0, 1), (998, 999))
   Random.below.answer_next(drawn)

@@ -20,7 +20,8 @@ fn wait_for(terminal: net.Conn, edit screen: tui.Pane, text: Str) {
 }
 
 // Starts a level's first design on the kind of terminal that `term` names, and quits after `play`.
-fn run<E>(level: Level, term: Setting, play: fn(net.Conn, edit tui.Pane) fails E) {
+// Its work is saved under `data_home`.
+fn run<E>(level: Level, term: Setting, data_home: Str, play: fn(net.Conn, edit tui.Pane) fails E) {
   program = settings.program("PROGRAM") else panic("PROGRAM isn't set")
   options = exec.Start {
     input: :terminal,
@@ -29,7 +30,7 @@ fn run<E>(level: Level, term: Setting, play: fn(net.Conn, edit tui.Pane) fails E
     columns: 80,
     input_permit: exec.any_input(),
     inherits: false,
-    settings: [exec.EnvVar { name: "TERM", value: term }],
+    settings: [exec.EnvVar { name: "TERM", value: term }, exec.any_env("XDG_DATA_HOME", data_home)],
   }
 
   :started(child) =
@@ -89,13 +90,23 @@ fn check_colors(terminal: net.Conn, edit screen: tui.Pane, level: Level) {
 }
 
 fn main() {
-  run(:echo, "xterm-256color", (terminal, edit screen) => play_the_example(terminal, edit screen))
+  run(
+    :echo,
+    "xterm-256color",
+    "example",
+    (terminal, edit screen) => play_the_example(terminal, edit screen),
+  )
 
   // Between them, these two designs have all four threads.
   terms: List<Setting> = ["xterm-256color", "xterm"]
   for term in terms {
     for level in [Level.echo, :leap] {
-      run(level, term, (terminal, edit screen) => check_colors(terminal, edit screen, level))
+      run(
+        level,
+        term,
+        "colors-{term}",
+        (terminal, edit screen) => check_colors(terminal, edit screen, level),
+      )
     }
   }
 }

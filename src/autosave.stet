@@ -1,0 +1,75 @@
+// Saves in a task of its own, so that a slow disk or another window doesn't hold up the keys.
+import io
+import tasks
+import ./app { App, DesignId }
+import ./saves { Outcome }
+import ./work { Work }
+
+// The pause after each try. What changes meanwhile is saved together.
+const interval = 250ms
+
+const posted = tasks.Notify.new()
+
+// This is woken after each try.
+pub const tried = tasks.Notify.new()
+
+pub shared port Outbox = Unsaved { post, settle, batch, is_empty }
+
+// What's waiting to be saved. It stays here until it's on the disk.
+pub type Unsaved {
+  works: Map<DesignId, Work> = Map(),
+  open: DesignId,
+  saved_open: DesignId? = none,
+}
+
+pub fn Unsaved.new(open: DesignId) -> Unsaved { Unsaved { open } }
+
+fn Unsaved.post(edit self, take works: List<Work>, open: DesignId) {
+  for work in take works { @works[work.id] = work }
+  @open = open
+  if not @is_empty() { posted.wake_all() }
+}
+
+fn Unsaved.is_empty(self) -> Bool { @works.is_empty() and @saved_open == @open }
+
+data Batch { works: List<Work>, open: DesignId }
+
+fn Unsaved.batch(self) -> Batch { Batch { works: @works.values(), open: @open } }
+
+fn Unsaved.settle(edit self, batch: Batch, outcome: Outcome) {
+  for work in batch.works {
+    // Work that changed again during the save has to wait for the next.
+    if outcome.saved.has(work.id) and @works.get(work.id) == work { @works.swap_remove(work.id) }
+  }
+
+  @saved_open = if outcome.failure is none { batch.open } else { none }
+  tried.wake_all()
+}
+
+// Hands the player's latest changes over to be saved.
+pub fn post(edit state: App) { Outbox.post(state.take_changes(), state.id) }
+
+fn try_saving() -> Outcome {
+  batch = Outbox.batch()
+  outcome = saves.save(batch.works, batch.open)
+  Outbox.settle(batch, outcome)
+  outcome
+}
+
+// Saves whatever is posted, until it's canceled.
+pub fn keep_saving() {
+  while posted.wait_until(() => not Outbox.is_empty()) {
+    _ = try_saving()
+    if tasks.sleep(interval) is not :woke { return }
+  }
+}
+
+// Gives what's waiting a moment to be saved.
+pub fn catch_up() { _ = tried.wait_until(1s, () => Outbox.is_empty()) }
+
+// Saves for the last time, even after a signal. Returns the reason if work is still unsaved.
+pub fn finish(edit state: App) -> io.Error? {
+  post(edit state)
+  outcome = as_cleanup(try_saving)
+  if Outbox.batch().works.is_empty() { none } else { outcome.failure }
+}

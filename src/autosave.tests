@@ -1,0 +1,151 @@
+// These tests run copies of the whole program, one after another or at once, on one simulated disk.
+import extra/tui
+import server/scenarios { HostProcess, becomes_true, read_file, start_command, wait }
+import ./main
+
+const set_and_sew = "kyhhhhhhhrllllllllllllllg\rkkljjhjhjjjhkkl"
+
+fn on_one_disk(scene: fn()) {
+  scenarios.run(main.main, autostart: false, settings: ["XDG_DATA_HOME=data"], scene: () => scene())
+}
+
+fn screen(window: HostProcess) -> Text {
+  var pane = tui.Pane.new(80, 24, 0)
+  _ = pane.push(window.terminal_output().bytes)
+  pane.frame(0).text()
+}
+
+fn start_window(arguments: Str) -> HostProcess {
+  window = start_command(arguments, has_terminal: true)
+  expect becomes_true(1s, () => screen(window).contains("q quit"))
+  window
+}
+
+// Returns the screen a moment after these keys, with single spaces.
+fn types(window: HostProcess, keys: Str) -> ignorable Text {
+  window.type_text(keys)
+  wait(100ms)
+  screen(window).words().list().join(" ")
+}
+
+fn quits(window: HostProcess, keys: Str = "") {
+  window.type_text("{keys}q")
+  expect window.wait_for_exit(5s) == 0
+}
+
+fn plays(arguments: Str, keys: Str) { quits(start_window(arguments), keys) }
+
+fn has_all(text: Str, parts: [Str]) -> Bool { parts.all(part => text.contains(part)) }
+
+test "a new start has the last design, with its sewn and undone steps" with scenarios {
+  on_one_disk(() => {
+    plays("echo 1", "{set_and_sew}uuu")
+    window = start_window("")
+    expect has_all(types(window, ""), [
+      "echo · design 1 ",
+      "Cost 12 ",
+      " 9 to sew",
+      "your best 15 · machine 15",
+    ])
+    expect has_all(types(window, "R"), ["Finished", "Cost 15 "])
+  })
+}
+
+test "arguments choose the design, and it's the last one even if it has no work" with scenarios {
+  on_one_disk(() => {
+    plays("leap 1000", "rn")
+    expect types(start_window(""), "").contains("leap · design 1001 ")
+    expect types(start_window("leap 1000"), "").contains("1:r")
+
+    // No random design has so high a number.
+    level = each("echo", "leap")
+    shown = types(start_window(level), "")
+    expect shown.contains("{level} · design") and not shown.contains("design 1000")
+  })
+}
+
+test "whose pauses are whose is saved" with scenarios {
+  on_one_disk(() => {
+    plays("rest 5", "jjlllgllllr\rkhkklk1hhhhhh1jljjhj\thhhhhhhhr")
+    shown = types(start_window("rest 5"), "\rR")
+    expect has_all(shown, ["Finished", "Cost 20 ", "Route ↑←↑↑→↑-2←←←←←←+2↓→↓↓←↓ "])
+  })
+}
+
+const best_route = "Route ↑↑→↓↓←↓←↓↓↓←↑↑→ Cost 15 "
+
+test "the best route is saved" with scenarios {
+  on_one_disk(() => {
+    earlier = start_window("echo 1")
+    expect types(earlier, "B").contains("no best yet")
+    quits(earlier, "{set_and_sew}Uj")
+
+    window = start_window("")
+    expect has_all(types(window, "B" + "l".repeat(15)), [best_route, "your best route"])
+    expect types(window, "m" + "l".repeat(15)).contains("Route ↓↓←↑↑→↑→↑→↑↑←↓↓ ")
+    expect has_all(types(window, "\x1b"), ["Route ↓ Cost 1 ", "42 to sew"])
+  })
+}
+
+test "the list has the work of earlier runs, and loses a design with none" with scenarios {
+  on_one_disk(() => {
+    plays("leap 1", "r")
+    plays("overlay 170", "kkhhhhhhhbllrllllllyllb\rhhjjllljlklllkkhhh")
+    plays("echo 2", "kkkhhrllllllllllb\rjkjjhjhhhhjhjj")
+    plays("echo 1", set_and_sew)
+
+    window = start_window("echo 3")
+    three = "> echo 1 best 15 machine 15 matched echo 2 best 14 machine 12 finished "
+      + "overlay 170 best 18 machine 19 beaten"
+    counts = "1 finished · 1 matched · 1 beaten"
+    expect types(window, "o").contains("1 started · {counts} {three} leap 1 machine 24 started ↑")
+    expect has_all(types(window, "jjjjj\r"), ["leap · design 1 ", "══1:r══"])
+    quits(window, "x")
+    expect types(start_window(""), "o").contains("0 started · {counts} {three} ↑")
+  })
+}
+
+test "of three windows, the later work and the lower best stay" with scenarios {
+  on_one_disk(() => {
+    windows = [1, 2, 3].map(_ => start_window("echo 1"))
+    quits(windows[0], set_and_sew)
+    quits(windows[1], set_and_sew.replace("\r", "\rkj") + "nr")
+    quits(windows[2], "mmnp")
+
+    window = start_window("echo 1")
+    expect has_all(types(window, ""), ["Cost 17 ", "your best 15 "])
+    expect types(window, "B" + "l".repeat(15)).contains(best_route)
+    expect types(window, "o")
+      .contains("echo 1 best 15 machine 15 matched echo 2 machine 12 started")
+  })
+}
+
+test "a change outlasts a kill or a power cut a second later" with scenarios {
+  on_one_disk(() => {
+    window = start_window("echo 2")
+    types(window, "p{set_and_sew}{each("", "?", "o", "m ")}")
+    if each(false, true) { window.resize(60, 20) }
+    wait(900ms)
+    if each(false, true) { window.signal(:kill) } else { scenarios.power_loss() }
+    expect has_all(types(start_window(""), ""), ["design 1 ", "Finished", "your best 15 "])
+  })
+}
+
+test "work is saved at Ctrl-C, and when the terminal closes" with scenarios {
+  on_one_disk(() => {
+    window = start_window("echo 1")
+    expect types(window, set_and_sew).contains("Finished")
+
+    // The finish came in the pause between two saves.
+    expect not (read_file("data/needles/echo-1.json") else "").contains("best")
+    match each("Ctrl-C", "hangup", "end of input", "SIGTERM") {
+      "Ctrl-C" => window.type_text("\x03")
+      "hangup" => window.signal(:hup)
+      "end of input" => window.close_input()
+      else => window.signal(:term)
+    }
+
+    expect window.wait_for_exit(5s) is some(code) and code != 0
+    expect types(start_window(""), "").contains("your best 15 ")
+  })
+}
