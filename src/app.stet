@@ -13,6 +13,14 @@ pub data DesignId { level: Level, number: DesignNumber }
 // What's drawn on the cloth.
 pub type Look = both | design | stitches
 
+// What the player has to be told about their saved work.
+pub data Trouble {
+  has_save_failed: Bool = false,
+  // These two are shown until another design is opened.
+  has_set_aside: Bool = false,
+  has_load_failed: Bool = false,
+}
+
 pub type App {
   pub readonly id: DesignId,
   pub readonly game: Game,
@@ -32,6 +40,7 @@ pub type App {
   pub is_help_open: Bool = false,
   // Why the last key was refused, or what it dropped.
   pub notice: Text? = none,
+  pub trouble: Trouble = Trouble {},
 }
   claim not @shelf.has(@id)
 
@@ -172,4 +181,5 @@ pub fn App.open(edit self, id: DesignId) {
   @id = id
   @demo = none
   @list = none
+  @trouble = Trouble { has_save_failed: @trouble.has_save_failed }
 }

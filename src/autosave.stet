@@ -1,7 +1,6 @@
 // Saves in a task of its own, so that a slow disk or another window doesn't hold up the keys.
-import io
 import tasks
-import ./app { App, DesignId }
+import ./app { App, DesignId, Trouble }
 import ./saves { Outcome }
 import ./work { Work }
 
@@ -13,13 +12,15 @@ const posted = tasks.Notify.new()
 // This is woken after each try.
 pub const tried = tasks.Notify.new()
 
-pub shared port Outbox = Unsaved { post, settle, batch, is_empty }
+pub shared port Outbox = Unsaved { post, settle, batch, is_empty, report }
 
 // What's waiting to be saved. It stays here until it's on the disk.
 pub type Unsaved {
   works: Map<DesignId, Work> = Map(),
   open: DesignId,
   saved_open: DesignId? = none,
+  // What the tries have met, for the player.
+  trouble: Trouble = Trouble {},
 }
 
 pub fn Unsaved.new(open: DesignId) -> Unsaved { Unsaved { open } }
@@ -43,7 +44,21 @@ fn Unsaved.settle(edit self, batch: Batch, outcome: Outcome) {
   }
 
   @saved_open = if outcome.failure is none { batch.open } else { none }
+  @trouble.has_save_failed = outcome.failure is not none
+  if outcome.has_set_aside { @trouble.has_set_aside = true }
   tried.wake_all()
+}
+
+// A failure is reported until a try succeeds, but setting work aside only once.
+fn Unsaved.report(edit self) -> Trouble {
+  replace(edit @trouble, Trouble { has_save_failed: @trouble.has_save_failed })
+}
+
+// Tells the player how the saving is going.
+pub fn report(edit state: App) {
+  news = Outbox.report()
+  state.trouble.has_save_failed = news.has_save_failed
+  if news.has_set_aside { state.trouble.has_set_aside = true }
 }
 
 // Hands the player's latest changes over to be saved.
@@ -67,9 +82,13 @@ pub fn keep_saving() {
 // Gives what's waiting a moment to be saved.
 pub fn catch_up() { _ = tried.wait_until(1s, () => Outbox.is_empty()) }
 
-// Saves for the last time, even after a signal. Returns the reason if work is still unsaved.
-pub fn finish(edit state: App) -> io.Error? {
+// Saves for the last time, even after a signal, and returns whether all the work is saved. The
+// screen is closing, so any trouble goes to standard error.
+pub fn finish(edit state: App) -> Bool {
   post(edit state)
   outcome = as_cleanup(try_saving)
-  if Outbox.batch().works.is_empty() { none } else { outcome.failure }
+  if Outbox.report().has_set_aside { Log.line("needles: damaged saved work was set aside") }
+  if Outbox.batch().works.is_empty() { return true }
+  if outcome.failure is some(e) { Log.line("needles: your work is not saved: {e}") }
+  false
 }

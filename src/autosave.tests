@@ -1,6 +1,8 @@
 // These tests run copies of the whole program, one after another or at once, on one simulated disk.
 import extra/tui
-import server/scenarios { HostProcess, becomes_true, read_file, start_command, wait }
+import server/scenarios {
+  HostProcess, becomes_true, consistently, read_file, start_command, wait, write_file,
+}
 import ./main
 
 const set_and_sew = "kyhhhhhhhrllllllllllllllg\rkkljjhjhjjjhkkl"
@@ -147,5 +149,107 @@ test "work is saved at Ctrl-C, and when the terminal closes" with scenarios {
 
     expect window.wait_for_exit(5s) is some(code) and code != 0
     expect types(start_window(""), "").contains("your best 15 ")
+  })
+}
+
+test "damaged work is set aside once, and play and saving go on" with scenarios {
+  on_one_disk(() => {
+    plays("echo 1", set_and_sew)
+    for name in ["echo-1.json", "last.json"] { write_file("data/needles/{name}", "moth") }
+
+    damaged = start_window(each("echo 1", ""))
+    shown = types(damaged, "")
+    expect shown.contains("saved work was set aside") and not shown.contains("═")
+    expect not shown.contains("your best")
+    quits(damaged, "r")
+
+    again = types(start_window(""), "")
+    expect again.contains("══1:r══") and not again.contains("set aside")
+    expect read_file("data/needles/echo-1.json.damaged-1") == "moth"
+  })
+}
+
+test "the player is told of damage that a save meets, even the last one" with scenarios {
+  on_one_disk(() => {
+    window = start_window("echo 1")
+    write_file("data/needles/echo-1.json", "moth")
+    types(window, "r")
+    expect becomes_true(1s, () => screen(window).contains("saved work was set aside"))
+
+    wait(1s)
+    write_file("data/needles/last.json", "moth")
+    quits(window)
+    expect window.terminal_output().contains("needles: damaged saved work was set aside")
+  })
+}
+
+test "if the folder's name is taken, play goes on, and q says why work is unsaved" with scenarios {
+  on_one_disk(() => {
+    write_file("data/needles", "mine")
+    window = start_window("echo 1")
+    expect has_all(types(window, set_and_sew), ["Finished", "not saved"])
+
+    (key, exit_code) = each(("q", 1), ("\x03", 130))
+    window.type_text(key)
+    expect window.wait_for_exit(5s) == exit_code and read_file("data/needles") == "mine"
+    expect window.terminal_output().contains("needles: your work is not saved: \"data/needles\"")
+  })
+}
+
+test "with no work to save, q is a success even if saving fails" with scenarios {
+  on_one_disk(() => {
+    write_file("data/needles", "mine")
+    plays("echo 1", "mn")
+  })
+}
+
+test "a later try saves all that failed, with no key or at q" with scenarios {
+  on_one_disk(() => {
+    write_file("data/needles", "mine")
+    window = start_window("echo 1")
+    types(window, "{set_and_sew}nr")
+    expect consistently(2s, () => screen(window).contains("not saved"))
+
+    scenarios.remove_file("data/needles")
+    if each(false, true) {
+      quits(window)
+    } else {
+      wait(1s)
+      expect not screen(window).contains("not saved")
+      window.signal(:kill)
+    }
+
+    expect types(start_window(""), "o").contains("best 15 machine 15 matched > echo 2 ")
+  })
+}
+
+test "a change that's made during a slow save is saved too" with scenarios {
+  on_one_disk(() => {
+    window = start_window("echo 1")
+    scenarios.set_disk_fault(:slow(200ms))
+    types(window, "r")
+    types(window, "lb")
+    wait(5s)
+    window.signal(:kill)
+    scenarios.set_disk_fault(:ok)
+    expect types(start_window(""), "").contains("1:r═2:b")
+  })
+}
+
+test "whatever fails while two windows save, the best stays, and q tells the truth" with scenarios {
+  on_one_disk(() => {
+    windows = [1, 2].map(_ => start_window("echo 1"))
+    plays("echo 1", set_and_sew)
+    exit_codes = simulate(() => {
+      windows[0].type_text("rxq")
+      windows[1].type_text("bnrq")
+      windows.map(window => window.wait_for_exit(1m))
+    })
+
+    for window in windows { window.signal(:kill) }
+    scenarios.power_loss()
+    shown = types(start_window("echo 3"), "o")
+    expect shown.contains("echo 1 best 15 ") and not shown.contains("set aside")
+    if exit_codes[1] == 0 { expect shown.contains("echo 2 machine 12 started") }
   })
 }

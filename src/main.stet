@@ -37,6 +37,8 @@ fn Options.first_design(self, last: DesignId?) -> DesignId {
 fn start(options: Options) -> App {
   loaded = saves.load()
   var state = App.new(options.first_design(loaded.last), loaded.works)
+  state.trouble.has_set_aside = loaded.has_set_aside
+  state.trouble.has_load_failed = loaded.is_partial
   palette = terminal.palette(:output)
   state.has_letters = palette is :plain | :no_color
   state.has_few_colors = palette is :ansi16
@@ -44,6 +46,7 @@ fn start(options: Options) -> App {
 }
 
 fn show_and_save(edit state: App) {
+  autosave.report(edit state)
   view.show(edit state)
   autosave.post(edit state)
 
@@ -56,7 +59,7 @@ fn show_and_save(edit state: App) {
 
 // Runs the view until it ends, and returns the exit code.
 fn play(edit state: App) -> u8 {
-  options = ui.Options { uses_mouse: false, uses_alt: false }
+  options = ui.Options { uses_mouse: false, uses_alt: false, redraw_on: autosave.tried }
   with Outbox = Unsaved.new(state.id) {
     ending = tasks.cancel_when(
       () => ui.run(
@@ -67,10 +70,9 @@ fn play(edit state: App) -> u8 {
       autosave.keep_saving,
     )
 
-    failure = autosave.finish(edit state)
-    if failure is some(e) { Log.line("needles: your work is not saved: {e}") }
+    is_saved = autosave.finish(edit state)
     match ending {
-      :quit => if failure is none { 0 } else { 1 }
+      :quit => if is_saved { 0 } else { 1 }
       :interrupted => 130  // as a shell reports Ctrl-C
     }
   }

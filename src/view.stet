@@ -1,7 +1,7 @@
 // What the screen shows.
 import extra/term_ui as ui
 import extra/tui { Frame, Run, Style }
-import ./app { App }
+import ./app { App, Trouble }
 import ./board { Board }
 import ./cloth { Cloth, Direction, Faults }
 import ./demo { Subject }
@@ -29,7 +29,7 @@ const warning = Style { color: :red, bold: true }
 pub fn show(edit state: App) {
   ui.with_size((columns, rows) => {
     if columns < page_width or rows < page_height {
-      ask_for_room()
+      ask_for_room(state.trouble)
     } else {
       handle_events(edit state)
       ui.canvas(
@@ -44,11 +44,21 @@ pub fn show(edit state: App) {
 }
 
 // The player can't see their work, so this has no way to change it.
-fn ask_for_room() {
+fn ask_for_room(trouble: Trouble) {
   if ui.is_pressed(:char('q')) { ui.quit() }
   ui.text(
     "The cloth needs a terminal of {page_width} by {page_height}. Enlarge it, or press q to quit."
   )
+  if warning_of(trouble) is some(text) { ui.text(text, style: warning) }
+}
+
+// All three fit on one line.
+fn warning_of(trouble: Trouble) -> Text? {
+  var parts = List<Text>()
+  if trouble.has_save_failed { parts.push("Work not saved.") }
+  if trouble.has_set_aside { parts.push("Damaged saved work was set aside.") }
+  if trouble.has_load_failed { parts.push("Some work couldn't be read.") }
+  if parts.is_empty() { none } else { parts.join(" ") }
 }
 
 fn handle_events(edit state: App) {
@@ -75,6 +85,9 @@ fn page(state: App) -> Frame {
     0,
     "level {Int(state.id.level) + 1}: {state.id.level.name} · design {state.id.number}",
   )
+
+  trouble = warning_of(state.trouble)
+  if trouble is some(text) { frame.put(1, 1, text, warning) }
   if state.is_help_open {
     for row, line in help.text().lines() { frame.put(1, 2 + row, line, plain) }
     return frame
@@ -86,7 +99,7 @@ fn page(state: App) -> Frame {
     return frame
   }
 
-  frame.put(1, 1, level.advice(state.id.level), faint)
+  if trouble is none { frame.put(1, 1, level.advice(state.id.level), faint) }
 
   game = state.game
   tape = if state.demo is some(shown) { shown.tape } else { game.tape }
