@@ -1,7 +1,7 @@
 // Random symmetric paths, from which hidden routes are made. A plain random walk looks like a
 // scribble, but one that's followed by its own reflection looks like an ornament.
 import random { Rng }
-import ./cloth { Direction, Hole, Span }
+import ./cloth { Direction, Hole }
 
 // A path that starts at the origin, and never goes over the same span twice.
 pub type Motif { pub readonly path: List<Direction> }
@@ -26,8 +26,9 @@ pub fn holes(start: Hole, path: [Direction]) -> List<Hole> {
 }
 
 pub fn bounds(path: [Direction]) -> Bounds {
-  var box = Bounds { left: 0, right: 0, top: 0, bottom: 0 }
-  for hole in holes(origin, path) {
+  var box = Bounds { left: 0, right: 0, top: 0, bottom: 0 }, hole = origin
+  for direction in path {
+    hole = hole.next(direction)
     box = Bounds {
       left: min(box.left, hole.column),
       right: max(box.right, hole.column),
@@ -39,11 +40,21 @@ pub fn bounds(path: [Direction]) -> Bounds {
   box
 }
 
+// Inventing a design tries thousands of paths, and starting the game invents every saved design. So
+// for speed, each span is known by one number: that of its middle, on a grid of half steps that's
+// wider than the path can wander.
 fn retraces(path: [Direction]) -> Bool {
-  visited = holes(origin, path)
-  var spans = Set<Span>()
-  for at, direction in path { spans.add(visited[at].span(direction)) }
-  spans.size < path.size
+  width = 4 * path.size
+  var middles = List<Int>(), at = 0
+  middles.reserve(path.size)
+  for direction in path {
+    half_step = direction.dx + width * direction.dy
+    if middles.has(at + half_step) { return true }
+    middles.push(at + half_step)
+    at += 2 * half_step
+  }
+
+  false
 }
 
 pub fn Motif.turns(self) -> Int { @path.chunks_by(direction => direction).size - 1 }

@@ -28,3 +28,9 @@ test "every motif is its own mirror image, or the same upside down" (seed: u32) 
   expect Set.of(visited) == Set.of(mirrored) or Set.of(visited) == Set.of(turned)
   expect 12 <= motif.path.size <= 14
 }
+
+test "a path retraces exactly when it has a span twice" (path: List<Direction>) {
+  visited = holes(origin, path)
+  spans = Set.of(List.filled_by(path.size, at => visited[at].span(path[at])))
+  expect retraces(path) == (spans.size < path.size)
+}
