@@ -253,3 +253,15 @@ test "whatever fails while two windows save, the best stays, and q tells the tru
     if exit_codes[1] == 0 { expect shown.contains("echo 2 machine 12 started") }
   })
 }
+
+test "Ctrl-Z saves before it suspends" with scenarios {
+  on_one_disk(() => {
+    window = start_window("echo 1")
+    window.type_text("{set_and_sew}\x1a")
+
+    // It leaves the full screen as it suspends.
+    while not window.terminal_output().contains("\x1b[?1049l") { wait(10ms) }
+    window.signal(:kill)
+    expect types(start_window(""), "").contains("your best 15 ")
+  })
+}

@@ -1,14 +1,21 @@
 // Types into the built program, PROGRAM, on a terminal of its own, and checks what it draws.
 //
-// It plays the example in README.md, and then a very long route. It also reads a design in each
-// thread's color, on terminals with 256 colors and with 16.
+// It plays the example in README.md, and then a very long route, and starts again on that. It reads
+// a design in each thread's color, on terminals with 256 colors and with 16. It also starts with
+// 1,000 designs saved.
 import exec
+import io
 import net
 import settings
 import tasks
 import extra/tui
+import /src/app { DesignId }
+import /src/game { Game }
 import /src/level { Level }
+import /src/pairing { OldNeedles }
 import /src/puzzle { Puzzle }
+import /src/tape { Tape }
+import /src/work { Work }
 import ./onlooker
 
 // Plays the program's output on `screen`, which is a terminal emulator, until that shows `text`.
@@ -89,6 +96,43 @@ fn check_colors(terminal: net.Conn, edit screen: tui.Pane, level: Level) {
   }
 }
 
+// Saves the first designs of every level, each finished by the machine's route.
+fn save_designs(folder: Path, count: Int) {
+  io.make_folders(folder)
+  for at in 0..count {
+    id = DesignId { level: Level.all[at % Level.all.size], number: 1 + at / Level.all.size }
+    puzzle = Puzzle.new(id.level, id.number)
+    made = puzzle.solution
+    game = Game.restore(puzzle, Tape.new(made), OldNeedles.new(made.bar), :sewing, 0, made)
+      else panic("the machine's route was refused")
+    io.save(
+      "{folder}/{id.level.name}-{id.number}.json",
+      Work.new(id, game).encode(),
+      durable: false,
+    )
+  }
+}
+
+fn check_many_designs() {
+  save_designs("many/needles", 1000)
+  began = Clock.monotonic()
+  run(:echo, "xterm-256color", "many", (terminal, edit screen) => {
+    wait_for(terminal, edit screen, "your best 15")
+    started = Clock.monotonic()
+    if started - began > 1s { panic("it took {started - began} to start") }
+
+    terminal.add("o".bytes)
+    wait_for(terminal, edit screen, "0 started · 0 finished · 1000 matched · 0 beaten")
+    terminal.add("\r".bytes)
+    for number in 2..=51 {
+      terminal.add("un".bytes)
+      wait_for(terminal, edit screen, "echo · design {number}")
+    }
+
+    if Clock.monotonic() - started > 2s { panic("100 keys took {Clock.monotonic() - started}") }
+  })
+}
+
 fn main() {
   run(
     :echo,
@@ -96,6 +140,11 @@ fn main() {
     "example",
     (terminal, edit screen) => play_the_example(terminal, edit screen),
   )
+
+  run(:echo, "xterm-256color", "example", (terminal, edit screen) => {
+    wait_for(terminal, edit screen, "for 2006 more than the machine")
+    wait_for(terminal, edit screen, "your best 15")
+  })
 
   // Between them, these two designs have all four threads.
   terms: List<Setting> = ["xterm-256color", "xterm"]
@@ -109,4 +158,6 @@ fn main() {
       )
     }
   }
+
+  check_many_designs()
 }
