@@ -4,7 +4,7 @@ import ./demo { Demo, Subject }
 import ./game { Action, Game }
 import ./level { Level }
 import ./listing { Entry, Listing }
-import ./machine { Step }
+import ./machine { Machine, Step }
 import ./puzzle { DesignNumber, Puzzle }
 import ./work { Work }
 
@@ -89,6 +89,10 @@ fn DesignId.new_game(self) -> Game { Game.new(Puzzle.new(@level, @number)) }
 pub fn App.new(id: DesignId, saved: [Work] = []) -> App {
   var shelf = Map<DesignId, Frozen<Game>>()
   for work in saved {
+    invariant every other, kept in shelf {
+      identical(kept.puzzle, Puzzle.new(other.level, other.number))
+    }
+
     if work.game.is_started() { shelf[work.id] = work.game }
   }
 
@@ -99,6 +103,14 @@ pub fn App.new(id: DesignId, saved: [Work] = []) -> App {
 // Returns what's to be saved. That includes a design whose work is now gone.
 pub fn App.take_changes(edit self) -> List<Work> {
   claim @has_work_of(old self)
+  claim every id: DesignId { (old @changed).has(id) == result.any(work => work.id == id) }
+  claim every work in result {
+    if @work_on(work.id) is some(game) {
+      identical(work.game.value, game)
+    } else {
+      not work.game.has_work()
+    }
+  }
 
   replace(edit @changed, Set()).map(id => {
     Work.new(id, if id == @id { @game } else { @shelf.get(id)?.value else id.new_game() })
@@ -124,8 +136,13 @@ pub fn App.act(edit self, action: Action) {
 
 pub fn App.change_look(edit self) { @look = Look.all[(Int(@look) + 1) % Look.all.size] }
 
+spec fn App.try_for(self, subject: Subject) -> Machine? {
+  if subject is :machine { @game.puzzle.solution } else { @game.best_try }
+}
+
 pub fn App.toggle_demo(edit self, subject: Subject) {
-  claim if subject is :best and old @demo?.subject != :best and @game.best_try is some(made) {
+  // Unless that's shown already, it shows the hidden route, or the best try if there is one.
+  claim if old @demo?.subject != subject and @try_for(subject) is some(made) {
     @demo is some(shown) and shown.tape.machine.bar == made.bar and shown.tape.kept() == made.route
   }
 

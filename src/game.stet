@@ -218,8 +218,15 @@ fn Game.perform(edit self, action: Action) {
 
 fn Game.redo_all(edit self) {
   claim @has_counted_finishes_since(old self)
-  claim @best() == (old self).best() or @has_finished_at_best_since(old self)
   claim @has_best_try_since(old self)
+  claim @best() == (old self).best() or @has_finished_at_best_since(old self) by {
+    // The best try says where on the way the finish was.
+    prove if @best() != (old self).best() and @best_try is some(made) {
+      (old @tape.machine.route).size < made.route.size <= @tape.machine.route.size
+        and @is_finished_by(@tape.machine.route[..made.route.size])
+        and @best() == machine.cost_of(@tape.machine.route[..made.route.size])
+    }
+  }
 
   // No step lowers the cost, so the first finish on the way is the only one that needs counting.
   while not @tape.undone.is_empty() {
