@@ -7,7 +7,7 @@ SPEC.md is a short brief, so these were decided here.
 - **What do things cost?** The brief prices pauses and cuts, but gives no numbers. A stitch of the whole bar is 1, a pause 2 and a cut 4. Stitches have a price too, or one needle for each color would do as well as finding the spacing.
 - **Is the program's cost the lowest possible?** No. It's the cost of the hidden route, and a player may beat it.
 - **May a needle hang over the cloth's edge?** No, not even a paused one. The frame stops the whole bar.
-- **Is the design that I was last on part of my work?** No. If only that can't be saved, the screen says "not saved", but `q` exits with 0.
+- **Does dropping a pause or a cut also drop the step that ends it?** No, `x` drops just one step. So the rest of the route may be out of turn, such as a resume with no pause, or a stitch while the threads are still cut. `r` and `R` stop at such a step, and it can be dropped too. A move that was made with the threads cut never becomes a stitch, nor a stitch such a move.
 
 ## Rules that must always hold
 1. Every needle that isn't paused makes the same stitch, offset by its place on the bar. Nothing else marks the cloth.
@@ -27,6 +27,8 @@ SPEC.md is a short brief, so these were decided here.
 15. No other window, crash or failed save raises or loses a saved best.
 16. Merely looking at a design never overwrites its saved work.
 17. Saved work that can't be understood, or breaks the game's rules, is never shown as mine and never destroyed.
+18. Dropping a step never changes my needles, my cloth, my cost or my best.
+19. Dropping a step never loses, adds or reorders a stitch, but for the one that I drop.
 
 ## Other rules
 - The cloth has 19 by 7 holes. Needles are free, no two share a place, and their places and threads are fixed for the whole route.
@@ -35,6 +37,7 @@ SPEC.md is a short brief, so these were decided here.
 - Starting to sew settles whose pauses are whose, even if no step is then sewn. Putting a needle back after that doesn't bring back its dropped pauses.
 - A slide can carry an old needle's place off the cloth, and back again. While it's off, that needle counts as gone.
 - A new step discards the steps that could have been redone.
+- Steps to redo that are out of turn break no rule, so they're saved and loaded like any others. A sewn step that's out of turn, or a pause or resume of a needle that wasn't there, is damage.
 - A stitch costs 1 even if every needle is paused. A pause or a cut is paid for even if it's ended at once, unless it's undone.
 - A stitch outside the design can only be undone. One in the wrong color can also be sewn over.
 - Finishing doesn't lock the cloth, so a player can undo and look for a cheaper route.
@@ -51,10 +54,11 @@ SPEC.md is a short brief, so these were decided here.
 - The first two levels never hide a stitch under another color.
 - The frame is the color of wood, or gray on a terminal with 16 colors, where it mustn't look like a thread.
 - Threads are labeled with letters from the start if the terminal has no color, or NO_COLOR is set.
-- Backspace also removes a needle or undoes a step, Delete also removes a needle, `,` and `.` also slide the needles, and Tab also starts sewing. Home and End also undo and redo everything. Enter also plays the machine's route or my best, and Esc leaves it.
+- Backspace also removes a needle or undoes a step, Delete also removes a needle or drops a step, `,` and `.` also slide the needles, and Tab also starts sewing. Home and End also undo and redo everything. Enter also plays the machine's route or my best, and Esc leaves it.
 - Moving the cursor changes a design's work, if it has any. A key that's refused or has no effect doesn't.
 - The design that I was last on needn't have any work. With several windows, it's that of the last one to save or quit. If it isn't known, a random one opens.
 - A level with no number opens a random design of that level, even if work is saved.
+- The design that I was last on isn't part of my work. If only that can't be saved, the screen says "not saved", but `q` exits with 0.
 - If two windows' bests on a design tie, the one that was saved first stays.
 - Ctrl-Z saves before it suspends the game.
 - If work is unsaved at Ctrl-C or a signal, standard error says why, and the exit code is the usual one for that.
