@@ -23,6 +23,7 @@ pub type Action =
   | redo
   | undo_all
   | redo_all
+  | drop_step  // Drops the step that would be redone next.
   | rethread
 
 pub type NoNeedles {}
@@ -158,6 +159,7 @@ pub fn Game.act(edit self, action: Action) -> Text? {
       bar.Refusal(reason) => reason.message
       machine.Refusal(reason) => reason.message
       NoNeedles(_) => "Put a needle on the bar first, with r, y, g or b."
+      tape.NothingToDrop(_) => "There's no step to drop."
     }
   }
 
@@ -209,6 +211,7 @@ fn Game.perform(edit self, action: Action) {
     :redo => @tape.redo()
     :undo_all => @tape.rewind()
     :redo_all => @redo_all()
+    :drop_step => @tape.drop_step()
     :rethread => {
       @tape.rewind()
       @phase = :threading

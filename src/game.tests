@@ -81,6 +81,33 @@ test "a new step replaces what was undone" {
   expect game.tape.machine.route == [:stitch(:right), :stitch(:up)]
 }
 
+test "a dropped step is gone for good, and the rest are redone from where the bar is" {
+  game = after(solving[..2] + [:move_bar(:up), sew_right, sew_right, :undo_all, :drop_step])
+  expect game.tape.machine.route.is_empty() and game.best() is none
+
+  var redone = copy game
+  for action in [Action.undo, :redo_all] { expect redone.act(action) is none }
+  expect redone.tape.machine.route == [:stitch(:right), :stitch(:right)] and redone.best() == 2
+}
+
+test "with no step to redo, dropping is refused" {
+  before = after(solving[..each(2, 3, 4)])
+  var game = copy before
+  expect game.act(:drop_step) == "There's no step to drop." and game == before
+}
+
+test "dropping takes out just the next step, of any kind, and changes nothing else" {
+  sewing: List<Action> = [:toggle_pause(0), :toggle_cut, sew_right, :toggle_cut, :toggle_pause(0)]
+  route = after(solving + sewing).tape.machine.route
+  at = each(0..route.size)
+  before = after(solving + sewing + List.filled(route.size - at, Action.undo))
+
+  var game = copy before
+  expect game.act(:drop_step) is none
+  expect game.tape.undone.reversed() == route[at + 1..]
+  expect game == Game { ..before, tape: Tape.new(before.tape.machine, game.tape.undone) }
+}
+
 test "winding back and forward again gives the same machine" (actions: List<Action>) {
   var game = after(solving)
   for action in actions.first_items(60) { _ = game.act(action) }

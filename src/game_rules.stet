@@ -84,6 +84,7 @@ spec fn Game.accepts(self, action: Action) -> Bool {
     :start_sewing => setup.needles.size > 0
     :redo => not @tape.is_stuck()
     :redo_all => @tape.fits()
+    :drop_step => @tape.machine.route.size < @tape.kept().size
     else => true
   }
 }
@@ -119,7 +120,7 @@ spec fn Game.steps_sewn_after(self, action: Action) -> Int {
     :undo => max(sewn - 1, 0)
     :redo => min(sewn + 1, kept)
     :redo_all => kept
-    :move_cursor(:left) | :move_cursor(:right) => sewn
+    :move_cursor(:left) | :move_cursor(:right) | :drop_step => sewn
     :move_cursor(_) | :slide_bar(_) | :put_needle(_) | :remove_needle => 0
     :start_sewing | :undo_all | :rethread => 0
   }

@@ -6,9 +6,9 @@ import ./pairing { OldNeedles }
 
 // `undone` has the steps that can be redone, with the next one last.
 pub type Tape { pub readonly machine: Machine, pub readonly undone: List<Step> = [] }
-  // Only a new step or renumbering changes the kept route, and only `restart_with` changes the
-  // needles.
-  claim every method except [record, renumber] { @kept() == (old self).kept() }
+  // Only a new step, a dropped one or renumbering changes the kept route, and only `restart_with`
+  // changes the needles.
+  claim every method except [record, drop_step, renumber] { @kept() == (old self).kept() }
   claim every method except [restart_with] { @machine.bar == old @machine.bar }
 
 // The steps that are sewn, and then those that can be redone.
@@ -21,6 +21,8 @@ pub spec fn Tape.fits(self) -> Bool { machine.is_legal(@machine.bar, @kept()) }
 pub spec fn Tape.is_stuck(self) -> Bool {
   @undone.last() is some(next) and not machine.allows(@machine.bar, @machine.route, next)
 }
+
+pub type NothingToDrop {}
 
 pub fn Tape.new(take machine: Machine, take undone: List<Step> = []) -> Tape {
   Tape { machine, undone }
@@ -48,7 +50,8 @@ pub fn Tape.undo(edit self) {
   if @machine.undo() is some(step) { @undone.push(step) }
 }
 
-// It can fail only after the bar has been changed, and then the step stays on the tape.
+// It can fail only after the bar has been changed or a step dropped, and then the step stays on the
+// tape.
 pub fn Tape.redo(edit self) {
   claim fails == (old self).is_stuck()
   claim if (old self).fits() { succeeds }
@@ -72,6 +75,9 @@ pub fn Tape.redo_all(edit self) {
 
   while not @undone.is_empty() { @redo() }
 }
+
+// Forgets the step that would be redone next. Those after it stay, even if they no longer fit.
+pub fn Tape.drop_step(edit self) { _ = @undone.pop() else fail NothingToDrop {} }
 
 pub fn Tape.rewind(edit self) {
   claim @machine.route.is_empty()
