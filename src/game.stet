@@ -77,8 +77,10 @@ pub fn Game.restore(
     :sewing => not made.bar.needles.is_empty() and old_needles == OldNeedles.new(made.bar)
   }
 
-  kept = made.route + tape.undone.reversed()
-  if not suits_phase or not machine.is_in_turn(kept, old_needles.bar.needles.size) { return none }
+  if not suits_phase { return none }
+
+  // The steps to redo needn't fit the frame or be in turn, since any of them can be dropped.
+  if not machine.has_needles_for(tape.undone, old_needles.bar.needles.size) { return none }
 
   // The best has to finish the design, and a finished cloth has to have been counted.
   if best_try is some(best) and not cloth.looks_like(best.sewn, puzzle.design()) { return none }

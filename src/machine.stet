@@ -160,25 +160,12 @@ pub fn sew(setup: Bar, route: [Step]) -> Machine {
   machine
 }
 
-// Whether each step follows from those before it, on a bar of this many needles. The frame isn't
-// considered, since a kept route needn't fit it.
-pub fn is_in_turn(route: [Step], needles: Int) -> Bool {
-  var paused: Paused = [false; bar.max_needles], is_lifted = false
-  for step in route {
-    match step {
-      :stitch(_) | :travel(_) => if is_lifted != (step is :travel(_)) { return false }
-      :pause(index) | :resume(index) => {
-        if index >= needles or paused[index] != (step is :resume(_)) { return false }
-        paused[index] = not paused[index]
-      }
-      :cut | :lower => {
-        if is_lifted != (step is :lower) { return false }
-        is_lifted = not is_lifted
-      }
-    }
-  }
-
-  true
+// Whether each pause and resume names a needle, on a bar of this many.
+pub fn has_needles_for(route: [Step], needles: Int) -> Bool {
+  route.all(step => match step {
+    :pause(index) | :resume(index) => index < needles
+    else => true
+  })
 }
 
 // Unpicks the last step, and returns it. The cloth keeps nothing of what a stitch covered, so the

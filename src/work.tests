@@ -22,6 +22,14 @@ test "a kept route that no longer fits the needles reads back" {
   expect work.game.tape.undone.size > 0 and Work.decode(first, work.encode()) == work
 }
 
+test "a kept route that's out of turn after a drop reads back" {
+  var state = typist.after("rlg\n1l1cjck2h2cU" + "r".repeat(each(0..11)))
+  state.act(:drop_step)
+  typist.types(edit state, each("", "R", "\t", "\tx\n"))
+  work = Work.new(first, state.game)
+  expect Work.decode(first, work.encode()) == work
+}
+
 test "what can't be understood is refused" {
   saved = after(solving).encode()
   contents = each("", "moth", "\{}", saved[..saved.size - 1], saved.replace("best", "bust"))
@@ -40,9 +48,10 @@ test "work that breaks a rule is refused" {
     ("r\nkkk", `"row":3`, `"row":2`),      // The route leaves the cloth.
     ("r\n1", `"pause":0`, `"pause":1`),    // There's no such needle,
     ("r\n1u", `"pause":0`, `"pause":1`),   // even for an undone step.
-    ("r\n1u", `"pause"`, `"resume"`),      // An undone step is out of turn.
-    ("r\ncu", `"cut"`, `"lower"`),
-    ("r\nlu", `"stitch"`, `"travel"`),
+    ("r\n11u", `"resume":0`, `"resume":1`),
+    ("r\n1", `"pause"`, `"resume"`),  // A sewn step is out of turn.
+    ("r\nc", `"cut"`, `"lower"`),
+    ("r\nl", `"stitch"`, `"travel"`),
     ("r\nl", `"sewing"`, `"threading"`),     // Stitches are under loose needles.
     ("k", `"threading"`, `"sewing"`),        // An empty bar is sewing.
     ("r\nl\t>", `"threading"`, `"sewing"`),  // The pauses weren't settled.
