@@ -31,7 +31,7 @@ fn save_changes(edit state: App, edit files: Map<DesignId, Text>) {
 test "starting again leaves the work as looking at another design does" (
   bursts: List<List<Typed>>,
 ) {
-  var state = typist.after(each("", "rlg\n1l2k\t>", "{solving}uunr\nl\tx"))
+  var state = typist.after(each("", "rlg\n1l2k\t>", "{solving}uunr\nl\tx", "rlg\n1c1jckUx"))
   var files = Map<DesignId, Text>()
   for burst in bursts.first_items(6) {
     save_changes(edit state, edit files)

@@ -74,6 +74,19 @@ test "whose pauses are whose is saved" with scenarios {
   })
 }
 
+test "a drop is saved, even if it leaves a resume with no pause" with scenarios {
+  on_one_disk(() => {
+    plays("echo 1", "{set_and_sew}2h2luuuu")
+    plays("", "x")
+
+    window = start_window("")
+    shown = types(window, "R")
+    expect has_all(shown, ["→←+2→ Cost 16 ", "doesn't follow", "your best 15"])
+    expect has_all(types(window, "xR"), ["→←→ Cost 17 ", "Finished"])
+    expect not shown.contains("set aside")
+  })
+}
+
 const best_route = "Route ↑↑→↓↓←↓←↓↓↓←↑↑→ Cost 15 "
 
 test "the best route is saved" with scenarios {

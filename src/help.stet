@@ -17,13 +17,13 @@ pub fn text() -> Text {
       1 to 6              pause that needle, or resume it for free    costs {pause_price}
       c or Space          cut the threads and travel, then lower      costs {cut_price}
       u r    U R          undo or redo a step, or all of them
+      x                   drop the step that r would redo, and keep the rest
       Tab                 change the needles. R then redoes your route
 
     ━×━ is outside the design, so undo it. ━!b should be blue, so sew over it.
     m shows the machine's needles, and its route if you step through it.
     B shows your best route in the same way. o lists the designs with work.
     v shows the design or the stitches alone, and t labels each with its color.
-
     Press a key to go back.
     """
 }

@@ -35,6 +35,7 @@ fn sewing_action(key: Key) -> Action? {
     :char('r') => :redo
     :char('U') | :home => :undo_all
     :char('R') | :end => :redo_all
+    :char('x') | :delete => :drop_step
     :tab => :rethread
     :char(digit) => :toggle_pause(try machine.NeedleIndex.of(Int(digit) - Int('1')))
     else => none

@@ -59,6 +59,12 @@ test "u and r wind one step, and U and R wind all of them" {
   expect after("r\nlkhuuR").route() == [right, up, left]
 }
 
+test "x drops the next step to redo, and u doesn't bring it back" {
+  expect after("r\nlkhUrxR").route() == [right, left]
+  expect after("r\nlkhUrxuR").route() == [right, left]
+  expect after("r\nlkhUxxxxR").route().is_empty()
+}
+
 test "Tab goes back to the needles, and R sews the whole kept route with them" {
   threading = after("r\nlkhu\t")
   expect threading.game.phase == :threading and threading.route().is_empty()
@@ -82,6 +88,7 @@ test "a key's other name does the same" {
     ("rllb", Key.tab, "\n"),
     (sewing, Key.char(' '), "c"),
     (sewing, Key.backspace, "u"),
+    (sewing, Key.delete, "x"),
     (sewing, Key.home, "U"),
     (sewing, Key.end, "R"),
     (watching, Key.char(' '), "\n"),
@@ -92,7 +99,7 @@ test "a key's other name does the same" {
 }
 
 test "any other key does nothing" {
-  (typed, used) = each(("rllb", "hjklrygbx<>,."), (sewing, "hjkl123456c urUR"), (watching, "hl "))
+  (typed, used) = each(("rllb", "hjklrygbx<>,."), (sewing, "hjkl123456c urURx"), (watching, "hl "))
 
   before = after(typed)
   var unused: List<Key> = [:page_up, :page_down, :insert, :function(1), :char('é')]

@@ -254,7 +254,8 @@ fn mode_keys(state: App) -> List<(Str, Str)> {
       ("c", "cut"),
       ("u", "undo"),
       ("r", "redo"),
-      ("Tab", "change the needles"),
+      ("x", "drop"),
+      ("Tab", "change needles"),
     ]
   }
 }

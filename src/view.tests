@@ -190,6 +190,7 @@ test "the status and the keys that are offered suit the moment" {
     ("kkkk", "The bar is against the frame", "< > slide all"),
     ("r\r", "45 to sew", "1-6 pause"),
     ("r\rc", "The threads are cut", "c cut"),
+    ("r\rx", "There's no step to drop", "x drop"),
     ("r\rl\t\r", "press R to sew your last one", "r redo"),
     ("m", "the machine's own route", "Space play or stop"),
     ("", "Put each needle on the hole", "o list of designs"),
@@ -362,6 +363,16 @@ test "79 by 24 is just enough" {
   var enough = Player.new(size: (79, 24)), short = Player.new(size: each((78, 24), (79, 23)))
   expect enough.types("").contains("q quit") and short.types("").contains("79 by 24")
   enough.expect_true_screen()
+}
+
+test "the hints for sewing are whole at 79 by 24, and the help has x" {
+  var player = Player.new(size: (79, 24))
+  expect player.types("r\r").lines()[21]
+    == " arrows stitch  1-6 pause  c cut  u undo  r redo  x drop  Tab change needles"
+
+  screen = player.types("?")
+  expect help.text().lines().all(line => screen.contains(line))
+  expect screen.words().list().join(" ").contains("x drop the step that r would redo")
 }
 
 test "a screen of any size can be drawn" (columns: u8, rows: u8) {
@@ -539,6 +550,86 @@ test "R and End count a finish that they sew past" {
 
   screen = player.types(each("R", "\x1b[F"))
   expect screen.contains("Cost   16 for") and screen.contains("your best 15 · machine 15")
+}
+
+const three_needles = "kyhhhhhhhrllllllllllllllg\r"
+const delete_key = "\x1b[3~"
+
+// Returns the sewn steps on the Route line, and the faint ones after them.
+fn Player.route_shown(edit self) -> (Text, Text) {
+  rows = @screen().runs()
+  row = rows.first_where(runs => runs.any(run => run.text.contains("Route"))) else panic("no route")
+  (
+    row.filter(run => run.style.bold).map(run => run.text).join(""),
+    row.filter(run => run.style.dim).map(run => run.text).join(""),
+  )
+}
+
+fn has_all(screen: Str, parts: [Str]) -> Bool { parts.all(part => screen.contains(part)) }
+
+test "x drops wasted stitches, and R sews the rest for a lower best" {
+  var player = Player.new()
+  expect has_all(player.types("{three_needles}kkljjkjhjhjjjhkkl"), ["Finished", "Cost   17 for"])
+  expect has_all(player.types("Urrrrrxx"), ["Cost   5 for", "30 to sew", "your best 17"])
+  expect player.route_shown() == ("↑↑→↓↓", "←↓←↓↓↓←↑↑→")
+  expect has_all(player.types("R"), ["Finished", "Cost   15 for", "your best 15"])
+}
+
+test "Delete drops the first steps of a route" {
+  var player = Player.new(:echo, 2)
+  expect has_all(player.types("kkkhhrllllllllllb\rjkjjhjhhhhjhjj"), ["Finished", "Cost   14 for"])
+  expect has_all(player.types("U{delete_key}{delete_key}R"), ["Finished", "Cost   12 for"])
+  expect player.route_shown() == ("↓↓←↓←←←←↓←↓↓", "")
+}
+
+test "x drops a mistaken pause" {
+  var player = Player.new()
+  expect has_all(player.types("{three_needles}kkl2jjhjhjjjhkkl"), ["Cost   17 for", "12 to sew"])
+  expect has_all(player.types("UrrrxR"), ["Finished", "Cost   15 for 15 stitches, 0 pauses"])
+}
+
+test "x drops the step that R has stopped at" {
+  var player = Player.new()
+  expect has_all(player.types("{solving}\t<\rR"), ["The frame stops the bar", "Cost   11 for"])
+  expect player.types("x").contains("Cost   11 for")
+  expect has_all(player.types("R"), ["Cost   14 for", "30 to sew", "21 to undo"])
+  expect player.route_shown() == ("↑↑→↓↓←↓←↓↓↓↑↑→", "")
+}
+
+test "x needs a step to redo, and dropping one leaves the best whole" {
+  var player = Player.new()
+  expect has_all(player.types("{solving}x"), ["There's no step to drop", "Cost   15 for"])
+  expect player.route_shown() == ("↑↑→↓↓←↓←↓↓↓←↑↑→", "")
+  expect has_all(player.types("UxuR"), ["The frame stops the bar", "Cost   9 for", "your best 15"])
+  expect player.route_shown() == ("↑→↓↓←↓←↓↓", "↓←↑↑→")
+
+  player.types("B" + "l".repeat(15))
+  expect player.route_shown() == ("↑↑→↓↓←↓←↓↓↓←↑↑→", "")
+}
+
+test "x and Delete drop nothing from another page, or while the needles are being set" {
+  key = each("x", delete_key)
+  var player = Player.new()
+  expect has_all(player.types("{solving}uum{key}mB{key}Bo{key}oR"), ["Finished", "Cost   15 for"])
+
+  screen = player.types("\t{key}")
+  expect has_all(screen, ["1:r", "2:y"]) and not screen.contains("3:g")
+  expect player.route_shown() == ("", "↑↑→↓↓←↓←↓↓↓←↑↑→")
+}
+
+test "R stops at a step that a drop has left out of turn, and that can be dropped too" {
+  (typed, stopped, then, ended) = each(
+    ("1l1k" + "Ux", ("→", "+1↑"), "xR", "→↑"),         // The pause is dropped,
+    ("1l1k1" + "Urrx", ("-1→↑", "-1"), "xR", "-1→↑"),  // or the resume,
+    ("lcjck" + "Urx", ("→", "↓)↑"), "xxR", "→↑"),      // or the cut,
+    ("cjck" + "Urrx", ("(↓", "↑"), "xR", "(↓"),        // or its end.
+  )
+
+  var player = Player.new()
+  expect player.types("r\r{typed}R").contains("That step doesn't follow from the one before.")
+  expect player.route_shown() == stopped
+  player.types(then)
+  expect player.route_shown() == (ended, "")
 }
 
 // Returns the heading and the entries, with single spaces.

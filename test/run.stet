@@ -75,6 +75,12 @@ fn play_the_example(terminal: net.Conn, edit screen: tui.Pane) {
   wait_for(terminal, edit screen, "its pauses were dropped")
   terminal.add("R".bytes)
   wait_for(terminal, edit screen, "for 2006 more than the machine")
+
+  // The pause and the resume at its end are dropped, and then two stitches far from its end.
+  terminal.add("uux\x1b[3~".bytes)
+  wait_for(terminal, edit screen, "for 2004 more than the machine")
+  terminal.add("U{"r".repeat(15)}xxR".bytes)
+  wait_for(terminal, edit screen, "for 2002 more than the machine")
 }
 
 // Reads the design back, and then the frame, and a stitch and a needle in each color.
@@ -142,7 +148,7 @@ fn main() {
   )
 
   run(:echo, "xterm-256color", "example", (terminal, edit screen) => {
-    wait_for(terminal, edit screen, "for 2006 more than the machine")
+    wait_for(terminal, edit screen, "for 2002 more than the machine")
     wait_for(terminal, edit screen, "your best 15")
   })
 
