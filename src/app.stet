@@ -48,6 +48,9 @@ pub type App {
   claim identical(@game.puzzle, Puzzle.new(@id.level, @id.number))
   claim every id, game in @shelf { identical(game.puzzle, Puzzle.new(id.level, id.number)) }
 
+  // No finished cloth is waiting to be counted, so only sewing can earn a best.
+  claim @game.has_counted_cloth() and every _, game in @shelf { game.has_counted_cloth() }
+
 // The player's work on a design, whether it's the open one or not.
 spec fn App.work_on(self, id: DesignId) -> Game? {
   found = if id == @id { some(@game) } else { some((try @shelf.get(id)).value) }
@@ -90,7 +93,7 @@ pub fn App.new(id: DesignId, saved: [Work] = []) -> App {
   var shelf = Map<DesignId, Frozen<Game>>()
   for work in saved {
     invariant every other, kept in shelf {
-      identical(kept.puzzle, Puzzle.new(other.level, other.number))
+      identical(kept.puzzle, Puzzle.new(other.level, other.number)) and kept.has_counted_cloth()
     }
 
     if work.game.is_started() { shelf[work.id] = work.game }

@@ -55,6 +55,7 @@ pub type Game {
 
 pub fn Game.new(take puzzle: Puzzle) -> Game {
   claim identical(result.puzzle, old puzzle) and not result.has_work()
+  claim result.has_counted_cloth()
 
   setup = Bar.new(cloth.rows / 2)
   Game { puzzle, tape: Tape.new(Machine.new(setup)), old_needles: OldNeedles.new(setup) }
@@ -69,7 +70,9 @@ pub fn Game.restore(
   cursor: Column,
   take best_try: Machine?,
 ) -> Game? {
-  claim if result is some(game) { identical(game.puzzle, old puzzle) }
+  claim if result is some(game) {
+    identical(game.puzzle, old puzzle) and game.has_counted_cloth()
+  }
 
   made = tape.machine
   suits_phase = match phase {
@@ -127,14 +130,21 @@ pub fn Game.act(edit self, action: Action) -> Text? {
       and @phase == (old self).phase_after(action)
   }
 
-  // A new step comes after the steps that are sewn, and starting to sew settles whose pauses are
-  // whose. Nothing else changes the kept route.
+  // A new step comes after the steps that are sewn, starting to sew settles whose pauses are whose,
+  // and dropping takes out one step. Nothing else changes the kept route.
   claim if result is none and (old self).step_for(action) is some(step) {
     @tape.kept() == old @tape.machine.route + [step]
   } else if result is none and action is :start_sewing {
     @tape.kept() == (old self).settled_route()
+  } else if result is none and action is :drop_step {
+    @tape.kept() == (old @tape).kept_but_next()
   } else {
     @tape.kept() == (old @tape).kept()
+  }
+
+  // Dropping leaves the needles, the cloth, the cost and the best alone.
+  claim if action is :drop_step and old @phase is :sewing and (old self).has_counted_cloth() {
+    @has_sewing_of(old self)
   }
 
   // A refusal changes nothing, but `redo_all` keeps the steps that came before the refused one.

@@ -16,6 +16,20 @@ pub spec fn Game.is_but_for_best(self, other: Game) -> Bool {
     and @cursor == other.cursor
 }
 
+// Whether the needles, the sewn steps, the cloth and the best try are all those of `other`.
+pub spec fn Game.has_sewing_of(self, other: Game) -> Bool {
+  identical(@tape.machine, other.tape.machine) and identical(@best_try, other.best_try)
+}
+
+// Whether the best cost counts the cloth that's being sewn, if that's finished.
+pub spec fn Game.has_counted_cloth(self) -> Bool {
+  if @phase is :sewing and @is_finished() {
+    @best() is some(cost) and cost <= @tape.machine.cost()
+  } else {
+    true
+  }
+}
+
 // The kept route, with each pause given to its needle on the bar as it is now.
 pub spec fn Game.settled_route(self) -> [Step] {
   @old_needles.route_for(@tape.kept(), @tape.machine.bar)

@@ -47,6 +47,12 @@ spec fn is_step_key(key: Key) -> Bool {
   key is :left | :right | :up | :down | :char('h' | 'j' | 'k' | 'l' | '1'..='6' | 'c' | ' ')
 }
 
+// Whether README.md says that this key drops a step, if there is one.
+spec fn is_drop(state: App, key: Key) -> Bool {
+  shows_work = not state.is_help_open and state.demo is none and state.list is none
+  shows_work and state.game.phase is :sewing and key is :char('x') | :delete
+}
+
 pub fn press(edit state: App, key: Key) {
   // No key touches the work on another design.
   claim state.has_other_work_of(old state)
@@ -73,10 +79,20 @@ pub fn press(edit state: App, key: Key) {
     state.needles_on(old state.id) == (old state).needles_on(old state.id)
   }
 
-  // Only a new step changes the kept route, or starting to sew, which settles its pauses.
+  // While the player is sewing and can see their work, x and Delete take out the next step to redo.
+  // They leave the needles, the cloth, the cost and the best alone, and say if there's no such
+  // step.
+  claim if is_drop(old state, key) {
+    state.id == old state.id
+      and state.game.tape.kept() == (old state.game.tape).kept_but_next()
+      and state.game.has_sewing_of(old state.game)
+      and (state.notice is none) == ((old state.game.tape.undone).size > 0)
+  }
+
+  // Only a new step or a drop changes the kept route, or starting to sew, which settles its pauses.
   claim if state.kept_route_on(old state.id) != (old state).kept_route_on(old state.id) {
     match old state.game.phase {
-      :sewing => is_step_key(key) and state.notice is none
+      :sewing => (is_step_key(key) or is_drop(old state, key)) and state.notice is none
       :threading => key is :enter | :tab
         and state.game.phase is :sewing
         and state.kept_route_on(old state.id) == (old state.game).settled_route()

@@ -14,6 +14,12 @@ pub type Tape { pub readonly machine: Machine, pub readonly undone: List<Step> =
 // The steps that are sewn, and then those that can be redone.
 pub spec fn Tape.kept(self) -> [Step] { @machine.route + @undone.reversed() }
 
+// The kept route without the first of the steps that can be redone.
+pub spec fn Tape.kept_but_next(self) -> [Step] {
+  sewn = @machine.route.size
+  @kept()[..sewn] + @kept()[min(sewn + 1, @kept().size)..]
+}
+
 // Whether these needles can sew all of the kept route.
 pub spec fn Tape.fits(self) -> Bool { machine.is_legal(@machine.bar, @kept()) }
 
@@ -77,7 +83,12 @@ pub fn Tape.redo_all(edit self) {
 }
 
 // Forgets the step that would be redone next. Those after it stay, even if they no longer fit.
-pub fn Tape.drop_step(edit self) { _ = @undone.pop() else fail NothingToDrop {} }
+pub fn Tape.drop_step(edit self) {
+  claim fails == (old @undone).is_empty()
+  claim identical(@machine, old @machine) and @kept() == (old self).kept_but_next()
+
+  _ = @undone.pop() else fail NothingToDrop {}
+}
 
 pub fn Tape.rewind(edit self) {
   claim @machine.route.is_empty()

@@ -9,10 +9,10 @@ import ./puzzle { Puzzle }
 import ./tape { Tape }
 
 pub type Work { pub readonly id: DesignId, pub readonly game: Frozen<Game> }
-  claim identical(@game.puzzle, Puzzle.new(@id.level, @id.number))
+  claim identical(@game.puzzle, Puzzle.new(@id.level, @id.number)) and @game.has_counted_cloth()
 
 pub fn Work.new(id: DesignId, take game: Game) -> Work {
-  proved require identical(game.puzzle, Puzzle.new(id.level, id.number))
+  proved require identical(game.puzzle, Puzzle.new(id.level, id.number)), game.has_counted_cloth()
 
   Work { id, game: Frozen.of(game) }
 }
