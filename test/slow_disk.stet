@@ -109,11 +109,35 @@ fn check_suspending_on_a_slow_disk() {
   shell.quits()
 }
 
+// Whatever the disk does and whenever Ctrl-Z comes, another game can then save. The suspended
+// game's work is saved too, unless its disk has failed.
+fn check_suspending_at_any_moment() {
+  _ = tasks.map_index(12, number => {
+    (delay, pause) = (100 + Random.below(900), Duration.from_ms(Random.below(4000)))
+    is_failing = number % 3 == 0
+    fault = "fsync:delay_enter={delay}ms{if is_failing { ":error=EIO:when=4+2" } else { "" }}"
+    Log.line("game {number} has {fault}, and is suspended after {pause}")
+
+    var shell = Shell.new("moment-{number}")
+    shell.starts("echo 1", fault)
+    shell.types(set_needles)
+    shell.wait(pause)
+    shell.suspends(sew)
+
+    shell.starts("echo 2")
+    shell.types("r")
+    shell.quits()
+    if not is_failing { shell.finds("echo 1", "your best 15") }
+    shell.types("kill -KILL %1; echo \"killed $?\"\n")
+    shell.wait_for("killed 0")
+  })
+}
+
 fn main() {
   _ = exec.output("strace -o /dev/null true") catch _ {
     io.save(settings.path("SKIP_FILE") else panic("SKIP_FILE isn't set"), "strace can't run here")
     return
   }
 
-  check_suspending_on_a_slow_disk()
+  _ = tasks.all(check_suspending_on_a_slow_disk, check_suspending_at_any_moment)
 }
