@@ -29,6 +29,7 @@ SPEC.md is a short brief, so these were decided here.
 17. Saved work that can't be understood, or breaks the game's rules, is never shown as mine and never destroyed.
 18. Dropping a step never changes my needles, my cloth, my cost or my best.
 19. Dropping a step never loses, adds or reorders a stitch, but for the one that I drop.
+20. A game that I've suspended with Ctrl-Z never keeps another window from saving.
 
 ## Other rules
 - The cloth has 19 by 7 holes. Needles are free, no two share a place, and their places and threads are fixed for the whole route.
@@ -60,7 +61,7 @@ SPEC.md is a short brief, so these were decided here.
 - A level with no number opens a random design of that level, even if work is saved.
 - The design that I was last on isn't part of my work. If only that can't be saved, the screen says "not saved", but `q` exits with 0.
 - If two windows' bests on a design tie, the one that was saved first stays.
-- Ctrl-Z saves before it suspends the game.
+- Ctrl-Z waits for a save, however slow, and then suspends the game even if the save failed.
 - If work is unsaved at Ctrl-C or a signal, standard error says why, and the exit code is the usual one for that.
 - Trouble with saved work is shown in place of the level's advice. Word that some was set aside, or couldn't be read, stays until I open another design.
 - A saved file that I may not read, or that isn't an ordinary file, is set aside as damaged. One that the disk fails to read is left where it is, and isn't saved over until it can be read.

@@ -38,6 +38,8 @@ pub type App {
   // Whether the terminal has only 16 colors.
   pub has_few_colors: Bool = false,
   pub is_help_open: Bool = false,
+  // Whether the view was ended by Ctrl-Z.
+  pub wants_to_suspend: Bool = false,
   // Why the last key was refused, or what it dropped.
   pub notice: Text? = none,
   pub trouble: Trouble = Trouble {},

@@ -1,4 +1,5 @@
 // Saves in a task of its own, so that a slow disk or another window doesn't hold up the keys.
+import io
 import tasks
 import ./app { App, DesignId, Trouble }
 import ./saves { Outcome }
@@ -12,15 +13,17 @@ const posted = tasks.Notify.new()
 // This is woken after each try.
 pub const tried = tasks.Notify.new()
 
-pub shared port Outbox = Unsaved { post, settle, batch, is_empty, report }
+pub shared port Outbox = Unsaved { post, settle, batch, is_empty, report, last_failure }
 
 // What's waiting to be saved. It stays here until it's on the disk.
 pub type Unsaved {
   works: Map<DesignId, Work> = Map(),
   open: DesignId,
   saved_open: DesignId? = none,
-  // What the tries have met, for the player.
-  trouble: Trouble = Trouble {},
+  // Why the latest try failed.
+  failure: io.Error? = none,
+  // Whether a try has set work aside since the last report.
+  has_set_aside: Bool = false,
 }
 
 pub fn Unsaved.new(open: DesignId) -> Unsaved { Unsaved { open } }
@@ -44,15 +47,20 @@ fn Unsaved.settle(edit self, batch: Batch, outcome: Outcome) {
   }
 
   @saved_open = if outcome.failure is none { batch.open } else { none }
-  @trouble.has_save_failed = outcome.failure is not none
-  if outcome.has_set_aside { @trouble.has_set_aside = true }
+  @failure = outcome.failure
+  if outcome.has_set_aside { @has_set_aside = true }
   tried.wake_all()
 }
 
 // A failure is reported until a try succeeds, but setting work aside only once.
 fn Unsaved.report(edit self) -> Trouble {
-  replace(edit @trouble, Trouble { has_save_failed: @trouble.has_save_failed })
+  Trouble {
+    has_save_failed: @failure is not none,
+    has_set_aside: replace(edit @has_set_aside, false),
+  }
 }
+
+fn Unsaved.last_failure(self) -> io.Error? { @failure }
 
 // Tells the player how the saving is going.
 pub fn report(edit state: App) {
@@ -64,31 +72,30 @@ pub fn report(edit state: App) {
 // Hands the player's latest changes over to be saved.
 pub fn post(edit state: App) { Outbox.post(state.take_changes(), state.id) }
 
-fn try_saving() -> Outcome {
+fn try_saving() {
   batch = Outbox.batch()
-  outcome = saves.save(batch.works, batch.open)
-  Outbox.settle(batch, outcome)
-  outcome
+  Outbox.settle(batch, saves.save(batch.works, batch.open))
 }
 
 // Saves whatever is posted, until it's canceled.
 pub fn keep_saving() {
   while posted.wait_until(() => not Outbox.is_empty()) {
-    _ = try_saving()
+    try_saving()
     if tasks.sleep(interval) is not :woke { return }
   }
 }
 
-// Gives what's waiting a moment to be saved.
-pub fn catch_up() { _ = tried.wait_until(1s, () => Outbox.is_empty()) }
-
-// Saves for the last time, even after a signal, and returns whether all the work is saved. The
-// screen is closing, so any trouble goes to standard error.
-pub fn finish(edit state: App) -> Bool {
+// Makes one more try, however long it takes, and even after a signal.
+pub fn catch_up(edit state: App) {
   post(edit state)
-  outcome = as_cleanup(try_saving)
+  as_cleanup(try_saving)
+}
+
+// Returns whether all the work is saved. The screen is closing, so any trouble goes to standard
+// error.
+pub fn finish() -> Bool {
   if Outbox.report().has_set_aside { Log.line("needles: damaged saved work was set aside") }
   if Outbox.batch().works.is_empty() { return true }
-  if outcome.failure is some(e) { Log.line("needles: your work is not saved: {e}") }
+  if Outbox.last_failure() is some(e) { Log.line("needles: your work is not saved: {e}") }
   false
 }

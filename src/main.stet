@@ -50,27 +50,38 @@ fn show_and_save(edit state: App) {
   view.show(edit state)
   autosave.post(edit state)
 
-  // A suspended program can't save, and would keep other windows out if it held the lock.
-  ui.on_event(event => {
-    if event is :key(:char('z'), :ctrl) { autosave.catch_up() }
-    false
-  })
+  if ui.is_pressed(:char('z'), mods: :ctrl) {
+    state.wants_to_suspend = true
+    ui.quit()
+  }
 }
 
-// Runs the view until it ends, and returns the exit code.
-fn play(edit state: App) -> u8 {
+// Runs the view until it ends, and then saves. Nothing is being saved once this returns.
+fn run_view(edit state: App) -> ui.Ending {
   options = ui.Options { uses_mouse: false, uses_alt: false, redraw_on: autosave.tried }
-  with Outbox = Unsaved.new(state.id) {
-    ending = tasks.cancel_when(
-      () => ui.run(
-        edit state,
-        options,
-        (edit draft, edit provider) => with ui.View = edit provider { show_and_save(edit draft) },
-      ),
-      autosave.keep_saving,
-    )
+  ending = tasks.cancel_when(
+    () => ui.run(edit state, options, (edit draft, edit provider) => with ui.View = edit provider {
+      show_and_save(edit draft)
+    }),
+    autosave.keep_saving,
+  )
 
-    is_saved = autosave.finish(edit state)
+  autosave.catch_up(edit state)
+  ending
+}
+
+// Plays until the player leaves, and returns the exit code.
+fn play(edit state: App) -> u8 {
+  with Outbox = Unsaved.new(state.id) {
+    var ending = run_view(edit state)
+
+    // The game is only suspended between views, when it can't be holding the folder's lock.
+    while replace(edit state.wants_to_suspend, false) and not tasks.is_canceled() {
+      _ = ScreenIo.suspend()
+      ending = run_view(edit state)
+    }
+
+    is_saved = autosave.finish()
     match ending {
       :quit => if is_saved { 0 } else { 1 }
       :interrupted => 130  // as a shell reports Ctrl-C
