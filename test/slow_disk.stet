@@ -9,6 +9,12 @@ import extra/tui
 const set_needles = "kyhhhhhhhrllllllllllllllg\r"
 const sew = "kkljjhjhjjjhkkl"
 
+// The command for a game, with `fault` injected into its system calls if there is one.
+fn game(design: Str, fault: Str?) -> Text {
+  prefix = if fault is some(rule) { "strace -DDD -f -o /dev/null -e inject={rule} " } else { "" }
+  "{prefix}\"$PROGRAM\" {design}"
+}
+
 type Shell { child: exec.Child, screen: tui.Pane }
 
 // The games that it starts save their work under `data_home`.
@@ -63,11 +69,7 @@ fn Shell.runs(edit self, command: Str) {
   @wait_for("q quit")
 }
 
-// Starts the game, with `fault` injected into its system calls if there is one.
-fn Shell.starts(edit self, design: Str, fault: Str? = none) {
-  prefix = if fault is some(rule) { "strace -DDD -f -o /dev/null -e inject={rule} " } else { "" }
-  @runs("{prefix}\"$PROGRAM\" {design}")
-}
+fn Shell.starts(edit self, design: Str, fault: Str? = none) { @runs(game(design, fault)) }
 
 fn Shell.quits(edit self) {
   @types("q")
@@ -133,11 +135,47 @@ fn check_suspending_at_any_moment() {
   })
 }
 
+// Returns a shell whose game has just been finished, on a disk whose syncs take two seconds.
+fn sew_on_a_slow_disk(data_home: Str) -> Shell {
+  var shell = Shell.new(data_home)
+  shell.starts("echo 1")
+  shell.types(set_needles)
+  shell.quits()
+
+  // The game takes the shell's place, so that it can be sent a signal.
+  shell.runs("exec {game("echo 1", "fsync:delay_enter=2s")}")
+  shell.wait(12s)
+  if shell.text().contains("not saved") { panic("it warned with nothing to save") }
+  shell.types(sew)
+  shell
+}
+
+fn check_warning_of_a_slow_save() {
+  var shell = sew_on_a_slow_disk("warning")
+  shell.wait_for("not saved", 3s)
+  if not shell.wait_until(27s, shown => not shown.contains("not saved")) {
+    panic("the warning stayed")
+  }
+}
+
+fn check_hanging_up_during_a_slow_save() {
+  var shell = sew_on_a_slow_disk("hangup")
+  shell.wait(2s)
+  if exec.stop(shell.child, :hup, 35s) is not :killed(1) { panic("it didn't end by SIGHUP") }
+
+  var next = Shell.new("hangup")
+  next.finds("echo 1", "for 15 stitches")
+  next.finds("echo 1", "your best 15")
+}
+
 fn main() {
   _ = exec.output("strace -o /dev/null true") catch _ {
     io.save(settings.path("SKIP_FILE") else panic("SKIP_FILE isn't set"), "strace can't run here")
     return
   }
 
-  _ = tasks.all(check_suspending_on_a_slow_disk, check_suspending_at_any_moment)
+  _ = tasks.all(
+    check_suspending_on_a_slow_disk, check_suspending_at_any_moment, check_warning_of_a_slow_save,
+    check_hanging_up_during_a_slow_save,
+  )
 }
