@@ -1,4 +1,5 @@
 // These tests run copies of the whole program, one after another or at once, on one simulated disk.
+import io
 import extra/tui
 import server/scenarios {
   HostProcess, becomes_true, consistently, read_file, start_command, wait, write_file,
@@ -276,5 +277,105 @@ test "Ctrl-Z saves before it suspends" with scenarios {
     while not window.terminal_output().contains("\x1b[?1049l") { wait(10ms) }
     window.signal(:kill)
     expect types(start_window(""), "").contains("your best 15 ")
+  })
+}
+
+// What can keep a save waiting. `lock` stands for another window's slow save.
+type Holdup = hung_disk | lock
+
+fn during(holdup: Holdup, scene: fn()) {
+  match holdup {
+    :hung_disk => {
+      scenarios.set_disk_fault(:stalled("data/needles"))
+      scene()
+      scenarios.set_disk_fault(:ok)
+    }
+    :lock => scenarios.main_host().run_function(() => {
+      _lock = io.lock("data/needles/")
+      scene()
+    })
+  }
+}
+
+// What a player may do while a save is waiting.
+type Move = nothing | keep_sewing | open_another | list | shrink | suspend | quit | ctrl_c | sigterm
+
+fn makes(window: HostProcess, move: Move) {
+  match move {
+    :nothing => {}
+    :keep_sewing => window.type_text("hl")
+    :open_another => window.type_text("n")
+    :list => window.type_text("o")
+    :shrink => window.resize(78, 24)
+    :suspend => window.type_text("\x1a")
+    :quit => window.type_text("q")
+    :ctrl_c => window.type_text("\x03")
+    :sigterm => window.signal(:term)
+  }
+}
+
+// A number of milliseconds.
+type Early = Int where 0 <= it < 1900
+
+test "whatever holds a change up, the screen says so from two seconds until it's saved" (at: Early)
+    with scenarios {
+  on_one_disk(() => {
+    window = start_window("echo 1")
+    wait(1s)
+    during(each(Holdup.all), () => {
+      window.type_text(set_and_sew)
+      wait(Duration.from_ms(at))
+      makes(window, each(Move.all))
+      wait(Duration.from_ms(1900 - at))
+      expect not screen(window).contains("not saved")
+      wait(200ms)
+      expect consistently(500ms, () => screen(window).contains("not saved"))
+    })
+
+    expect becomes_true(1s, () => not screen(window).contains("not saved"))
+    window.signal(:kill)
+    expect types(start_window("echo 1"), "").contains("your best 15 ")
+  })
+}
+
+test "steady play isn't warned of while each change is saved in time" with scenarios {
+  on_one_disk(() => {
+    window = start_window("echo 1")
+    types(window, set_and_sew)
+    scenarios.set_disk_fault(:slow(100ms))
+    for at in 0..60 {
+      expect not types(window, if at % 2 == 0 { "h" } else { "l" }).contains("not saved")
+    }
+  })
+}
+
+type Seconds = Int where 0 <= it < 30
+
+test "after a signal or a closed terminal, the last save has 30 seconds" (held: Seconds)
+    with scenarios {
+  on_one_disk(() => {
+    window = start_window("echo 1")
+    wait(1s)
+    during(each(Holdup.all), () => {
+      types(window, set_and_sew + each("", "q", "\x1a"))
+      window.signal(each(:hup, :term))
+      wait(Duration.from_seconds(each(held, 29)))
+    })
+
+    expect window.wait_for_exit(1s) is some(code) and code != 0
+    expect types(start_window("echo 1"), "").contains("your best 15 ")
+  })
+}
+
+test "30 seconds after a signal, the game gives up and says so" with scenarios {
+  on_one_disk(() => {
+    window = start_window("echo 1")
+    wait(1s)
+    during(each(Holdup.all), () => {
+      types(window, set_and_sew)
+      window.signal(:term)
+      expect window.wait_for_exit(29900ms) is none and window.wait_for_exit(200ms) == 143
+      expect window.terminal_output().contains("needles: your work is not saved: ")
+    })
   })
 }
