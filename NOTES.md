@@ -30,6 +30,7 @@ SPEC.md is a short brief, so these were decided here.
 18. Dropping a step never changes my needles, my cloth, my cost or my best.
 19. Dropping a step never loses, adds or reorders a stitch, but for the one that I drop.
 20. A game that I've suspended with Ctrl-Z never keeps another window from saving.
+21. If a change of mine has been unsaved for two seconds, the screen says so wherever it shows my work.
 
 ## Other rules
 - The cloth has 19 by 7 holes. Needles are free, no two share a place, and their places and threads are fixed for the whole route.
@@ -62,6 +63,9 @@ SPEC.md is a short brief, so these were decided here.
 - The design that I was last on isn't part of my work. If only that can't be saved, the screen says "not saved", but `q` exits with 0.
 - If two windows' bests on a design tie, the one that was saved first stays.
 - Ctrl-Z waits for a save, however slow, and then suspends the game even if the save failed.
+- Once a change has waited two seconds, "not saved" stays until all my work is saved, even changes that are newer. Opening another design isn't such a change.
+- While `q`, Ctrl-C, Ctrl-Z or a signal waits for a save that's overdue, the screen says only that. Keys do nothing meanwhile.
+- A save fails if another window keeps the folder busy for three seconds. After a signal, it's tried again for the whole 30 seconds.
 - If work is unsaved at Ctrl-C or a signal, standard error says why, and the exit code is the usual one for that.
 - Trouble with saved work is shown in place of the level's advice. Word that some was set aside, or couldn't be read, stays until I open another design.
 - A saved file that I may not read, or that isn't an ordinary file, is set aside as damaged. One that the disk fails to read is left where it is, and isn't saved over until it can be read.

@@ -15,7 +15,8 @@ pub type Look = both | design | stitches
 
 // What the player has to be told about their saved work.
 pub data Trouble {
-  has_save_failed: Bool = false,
+  // Whether saving has failed, or is overdue.
+  is_unsaved: Bool = false,
   // These two are shown until another design is opened.
   has_set_aside: Bool = false,
   has_load_failed: Bool = false,
@@ -203,5 +204,5 @@ pub fn App.open(edit self, id: DesignId) {
   @id = id
   @demo = none
   @list = none
-  @trouble = Trouble { has_save_failed: @trouble.has_save_failed }
+  @trouble = Trouble { is_unsaved: @trouble.is_unsaved }
 }

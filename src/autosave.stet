@@ -1,25 +1,53 @@
 // Saves in a task of its own, so that a slow disk or another window doesn't hold up the keys.
 import io
 import tasks
+import extra/term_ui as ui
 import ./app { App, DesignId, Trouble }
 import ./saves { Outcome }
+import ./view
 import ./work { Work }
 
 // The pause after each try. What changes meanwhile is saved together.
 const interval = 250ms
 
+// How long a change may wait before the screen says that it's not saved.
+const patience = 2s
+
+// How long saving may go on after a signal such as SIGHUP.
+pub const time_to_stop = 30s
+
 const posted = tasks.Notify.new()
+const stopped = tasks.Notify.new()
 
 // This is woken after each try.
 pub const tried = tasks.Notify.new()
 
-pub shared port Outbox = Unsaved { post, settle, batch, is_empty, report, last_failure }
+pub shared port Outbox = Unsaved {
+  post,
+  batch,
+  settle,
+  report,
+  last_failure,
+  has_work,
+  time_until_overdue,
+  current_stage,
+  enter,
+  wants_try,
+}
+
+// Once the view has ended, a try is only made when it's asked for.
+type Stage = playing | last_try_asked | last_try_begun | last_try_over
 
 // What's waiting to be saved. It stays here until it's on the disk.
 pub type Unsaved {
   works: Map<DesignId, Work> = Map(),
   open: DesignId,
   saved_open: DesignId? = none,
+  stage: Stage = :playing,
+  // When the oldest change in `works` was made. Once that's overdue, it stays until all are saved.
+  oldest_change: MonotonicTime? = none,
+  // The same, for the changes that came too late for the latest try.
+  oldest_untried_change: MonotonicTime? = none,
   // Why the latest try failed.
   failure: io.Error? = none,
   // Whether a try has set work aside since the last report.
@@ -28,74 +56,151 @@ pub type Unsaved {
 
 pub fn Unsaved.new(open: DesignId) -> Unsaved { Unsaved { open } }
 
-fn Unsaved.post(edit self, take works: List<Work>, open: DesignId) {
-  for work in take works { @works[work.id] = work }
+fn Unsaved.post(edit self, take works: List<Work>, open: DesignId, now: MonotonicTime) {
+  for work in take works {
+    @works[work.id] = work
+    @oldest_change = @oldest_change else now
+    @oldest_untried_change = @oldest_untried_change else now
+  }
+
   @open = open
-  if not @is_empty() { posted.wake_all() }
+  if @wants_try() { posted.wake_all() }
 }
 
-fn Unsaved.is_empty(self) -> Bool { @works.is_empty() and @saved_open == @open }
+fn Unsaved.has_work(self) -> Bool { not @works.is_empty() }
+
+fn Unsaved.time_until_overdue(self, now: MonotonicTime) -> Duration {
+  max((@oldest_change else return forever) + patience - now, 0s)
+}
+
+fn Unsaved.current_stage(self) -> Stage { @stage }
+
+fn Unsaved.enter(edit self, stage: Stage) {
+  @stage = stage
+  posted.wake_all()
+}
+
+fn Unsaved.wants_try(self) -> Bool {
+  match @stage {
+    :playing => @has_work() or @saved_open != @open
+    :last_try_asked => true
+    :last_try_begun | :last_try_over => false
+  }
+}
 
 data Batch { works: List<Work>, open: DesignId }
 
-fn Unsaved.batch(self) -> Batch { Batch { works: @works.values(), open: @open } }
+// Begins a try.
+fn Unsaved.batch(edit self) -> Batch {
+  if @stage is :last_try_asked { @stage = :last_try_begun }
+  @oldest_untried_change = none
+  Batch { works: @works.values(), open: @open }
+}
 
-fn Unsaved.settle(edit self, batch: Batch, outcome: Outcome) {
+fn Unsaved.settle(edit self, batch: Batch, outcome: Outcome, now: MonotonicTime) {
   for work in batch.works {
     // Work that changed again during the save has to wait for the next.
     if outcome.saved.has(work.id) and @works.get(work.id) == work { @works.swap_remove(work.id) }
   }
 
+  if not @has_work() {
+    @oldest_change = none
+  } else if outcome.saved.size == batch.works.size and @time_until_overdue(now) > 0s {
+    @oldest_change = @oldest_untried_change
+  }
+
   @saved_open = if outcome.failure is none { batch.open } else { none }
   @failure = outcome.failure
   if outcome.has_set_aside { @has_set_aside = true }
+  if @stage is :last_try_begun { @stage = :last_try_over }
   tried.wake_all()
 }
 
 // A failure is reported until a try succeeds, but setting work aside only once.
 fn Unsaved.report(edit self) -> Trouble {
-  Trouble {
-    has_save_failed: @failure is not none,
-    has_set_aside: replace(edit @has_set_aside, false),
-  }
+  Trouble { is_unsaved: @failure is not none, has_set_aside: replace(edit @has_set_aside, false) }
 }
 
 fn Unsaved.last_failure(self) -> io.Error? { @failure }
 
-// Tells the player how the saving is going.
+// Tells the player how the saving is going, and has the view run again when a change is overdue.
 pub fn report(edit state: App) {
   news = Outbox.report()
-  state.trouble.has_save_failed = news.has_save_failed
+  time_left = Outbox.time_until_overdue(Clock.monotonic())
+  state.trouble.is_unsaved = news.is_unsaved or time_left == 0s
   if news.has_set_aside { state.trouble.has_set_aside = true }
+  if 0s < time_left <= patience { _ = ui.after("overdue", time_left) }
 }
 
 // Hands the player's latest changes over to be saved.
-pub fn post(edit state: App) { Outbox.post(state.take_changes(), state.id) }
-
-fn try_saving() {
-  batch = Outbox.batch()
-  Outbox.settle(batch, saves.save(batch.works, batch.open))
+pub fn post(edit state: App) {
+  Outbox.post(state.take_changes(), state.id, Clock.monotonic())
 }
 
-// Saves whatever is posted, until it's canceled.
-pub fn keep_saving() {
-  while posted.wait_until(() => not Outbox.is_empty()) {
-    try_saving()
-    if tasks.sleep(interval) is not :woke { return }
+// Saves what's posted while `play` runs, and once more after it. Nothing is being saved once this
+// returns.
+pub fn while_saving<R>(play: fn() -> R) -> R {
+  Outbox.enter(:playing)
+  (result, _) = tasks.all(
+    () => {
+      ending = play()
+      catch_up()
+      stopped.wake_all()
+      ending
+    },
+    // A signal mustn't throw away a slow try that may be nearly done.
+    () => tasks.uncanceled(forever, () => tasks.cancel_on_wake(stopped, keep_saving)),
+  )
+
+  result
+}
+
+fn keep_saving() {
+  while posted.wait_until(() => Outbox.wants_try()) {
+    batch = Outbox.batch()
+    outcome = saves.save(batch.works, batch.open)
+    Outbox.settle(batch, outcome, Clock.monotonic())
+    _ = posted.wait_until(interval, () => Outbox.current_stage() is :last_try_asked)
   }
 }
 
-// Makes one more try, however long it takes, and even after a signal.
-pub fn catch_up(edit state: App) {
-  post(edit state)
-  as_cleanup(try_saving)
+// Has one more try made, and waits however long that takes, unless there's a signal.
+fn catch_up() {
+  Outbox.enter(:last_try_asked)
+  wait_for_last_try()
+  if not tasks.is_canceled() { return }
+
+  tasks.uncanceled(time_to_stop, () => {
+    wait_for_last_try()
+
+    // The time may also go to waiting for another window's slow save.
+    while Outbox.has_work()
+        and Outbox.last_failure()?.reason == :busy
+        and tasks.sleep(interval) is :woke {
+      Outbox.enter(:last_try_asked)
+      wait_for_last_try()
+    }
+  })
+}
+
+fn is_last_try_over() -> Bool { Outbox.current_stage() is :last_try_over }
+
+// The view has ended, but its last frame still shows the player's work.
+fn wait_for_last_try() {
+  while not tried.wait_until(Outbox.time_until_overdue(Clock.monotonic()), is_last_try_over) {
+    if tasks.is_canceled() { return }
+    if Outbox.time_until_overdue(Clock.monotonic()) == 0s {
+      view.show_waiting()
+      _ = tried.wait_until(is_last_try_over)
+    }
+  }
 }
 
 // Returns whether all the work is saved. The screen is closing, so any trouble goes to standard
 // error.
 pub fn finish() -> Bool {
   if Outbox.report().has_set_aside { Log.line("needles: damaged saved work was set aside") }
-  if Outbox.batch().works.is_empty() { return true }
+  if not Outbox.has_work() { return true }
   if Outbox.last_failure() is some(e) { Log.line("needles: your work is not saved: {e}") }
   false
 }

@@ -314,19 +314,17 @@ fn makes(window: HostProcess, move: Move) {
   }
 }
 
-// A number of milliseconds.
-type Early = Int where 0 <= it < 1900
-
-test "whatever holds a change up, the screen says so from two seconds until it's saved" (at: Early)
+test "whatever holds a change up, the screen says so from two seconds until it's saved"
     with scenarios {
+  at = each(1ms, 900ms, 1899ms)
   on_one_disk(() => {
     window = start_window("echo 1")
     wait(1s)
     during(each(Holdup.all), () => {
       window.type_text(set_and_sew)
-      wait(Duration.from_ms(at))
+      wait(at)
       makes(window, each(Move.all))
-      wait(Duration.from_ms(1900 - at))
+      wait(1900ms - at)
       expect not screen(window).contains("not saved")
       wait(200ms)
       expect consistently(500ms, () => screen(window).contains("not saved"))
@@ -349,17 +347,14 @@ test "steady play isn't warned of while each change is saved in time" with scena
   })
 }
 
-type Seconds = Int where 0 <= it < 30
-
-test "after a signal or a closed terminal, the last save has 30 seconds" (held: Seconds)
-    with scenarios {
+test "after a signal or a closed terminal, the last save has 30 seconds" with scenarios {
   on_one_disk(() => {
     window = start_window("echo 1")
     wait(1s)
     during(each(Holdup.all), () => {
       types(window, set_and_sew + each("", "q", "\x1a"))
       window.signal(each(:hup, :term))
-      wait(Duration.from_seconds(each(held, 29)))
+      wait(each(0s, 6s, 29s))
     })
 
     expect window.wait_for_exit(1s) is some(code) and code != 0

@@ -26,8 +26,8 @@ Options is cli.Cli { level as "LEVEL", design as "DESIGN" }
 // A random design has a short number, so that it's easy to pass on to a friend.
 const random_designs = 999
 
-// How long the program has to finish after a signal such as SIGTERM.
-const time_to_stop = 5s
+// How long the program has after a signal such as SIGTERM, to save or else say that it couldn't.
+const time_to_stop = autosave.time_to_stop + 1s
 
 fn Options.first_design(self, last: DesignId?) -> DesignId {
   if @level is none and last is some(id) { return id }
@@ -56,18 +56,19 @@ fn show_and_save(edit state: App) {
   }
 }
 
-// Runs the view until it ends, and then saves. Nothing is being saved once this returns.
+// Runs the view until it ends, and its last save is over.
 fn run_view(edit state: App) -> ui.Ending {
   options = ui.Options { uses_mouse: false, uses_alt: false, redraw_on: autosave.tried }
-  ending = tasks.cancel_when(
-    () => ui.run(edit state, options, (edit draft, edit provider) => with ui.View = edit provider {
-      show_and_save(edit draft)
-    }),
-    autosave.keep_saving,
-  )
+  autosave.while_saving(() => {
+    ending = ui.run(
+      edit state,
+      options,
+      (edit draft, edit provider) => with ui.View = edit provider { show_and_save(edit draft) },
+    )
 
-  autosave.catch_up(edit state)
-  ending
+    autosave.post(edit state)
+    ending
+  })
 }
 
 // Plays until the player leaves, and returns the exit code.

@@ -2,6 +2,7 @@
 //
 // Other windows use it too. Files are only ever replaced whole, so reading needs no lock. Anything
 // that changes a file holds the folder's lock, and reads that file again first.
+import cores
 import file_changes { SaveBatch, SaveOptions }
 import io { Folder }
 import json { Json }
@@ -143,17 +144,24 @@ pub data Outcome {
 // Saves each of these, and that the player is on the design `last`. A file that fails doesn't stop
 // the others.
 pub fn save(works: [Work], last: DesignId) -> Outcome {
-  var outcome = Outcome {}
-  outcome.write_folder(works, last) catch e {
-    outcome.saved.clear()
-    outcome.failure = e
-  }
+  path = location() catch e { return Outcome { failure: e } }
 
-  outcome
+  // The screen has to go on, to say that the work isn't saved, even if the disk doesn't answer.
+  cores.without_blocking(() => {
+    var outcome = Outcome {}
+    outcome.write_folder(path, works, last) catch e {
+      outcome.saved.clear()
+      outcome.failure = e
+    }
+
+    outcome
+  }) catch cores.Interrupted(_) {
+    Outcome { failure: io.error(path, :busy) }
+  }
 }
 
-fn Outcome.write_folder(edit self, works: [Work], last: DesignId) {
-  folder = Folder.open_or_create(location())
+fn Outcome.write_folder(edit self, path: Path, works: [Work], last: DesignId) {
+  folder = Folder.open_or_create(path)
   _lock = folder.lock(lock_wait)
   file_changes.save_many((edit batch) => {
     @stage_last(edit batch, folder, last) catch e { @failure = e }
@@ -165,7 +173,7 @@ fn Outcome.write_folder(edit self, works: [Work], last: DesignId) {
 }
 
 fn Outcome.stage_last(edit self, edit batch: SaveBatch, folder: Folder, design: DesignId) {
-  _ = read_last(folder, edit @has_set_aside)
+  if read_last(folder, edit @has_set_aside) == design { return }
   batch.stage(folder, last_name, SaveOptions {}, add => add(json.encode(LastDesign { design })))
 }
 

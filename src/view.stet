@@ -1,4 +1,5 @@
 // What the screen shows.
+import screen_io { ScreenIo }
 import extra/term_ui as ui
 import extra/tui { Frame, Run, Style }
 import ./app { App, Trouble }
@@ -43,6 +44,11 @@ pub fn show(edit state: App) {
   })
 }
 
+// Clears the screen once the view has ended, and says what the player is waiting for.
+pub fn show_waiting() {
+  _ = ScreenIo.draw("\x1b[0m\x1b[2J\x1b[H Work not saved yet. Still saving…")
+}
+
 // The player can't see their work, so this has no way to change it.
 fn ask_for_room(trouble: Trouble) {
   if ui.is_pressed(:char('q')) { ui.quit() }
@@ -55,7 +61,7 @@ fn ask_for_room(trouble: Trouble) {
 // All three fit on one line.
 fn warning_of(trouble: Trouble) -> Text? {
   var parts = List<Text>()
-  if trouble.has_save_failed { parts.push("Work not saved.") }
+  if trouble.is_unsaved { parts.push("Work not saved.") }
   if trouble.has_set_aside { parts.push("Damaged saved work was set aside.") }
   if trouble.has_load_failed { parts.push("Some work couldn't be read.") }
   if parts.is_empty() { none } else { parts.join(" ") }

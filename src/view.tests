@@ -697,11 +697,7 @@ test "a screenful of the list is shown, with the selection in it" (moves: List<L
 
 test "all trouble with saved work is shown on every page, even in a small terminal" {
   var player = Player.new(size: each((79, 24), (60, 20)))
-  player.state.trouble = Trouble {
-    has_save_failed: true,
-    has_set_aside: true,
-    has_load_failed: true,
-  }
+  player.state.trouble = Trouble { is_unsaved: true, has_set_aside: true, has_load_failed: true }
 
   screen = player.types(each("", "r\rl", "\r", "m", "?", "o")).words().list().join(" ")
   expect screen.contains(
@@ -711,11 +707,7 @@ test "all trouble with saved work is shown on every page, even in a small termin
 
 test "on another design, only a failed save is still shown" {
   var player = Player.new()
-  player.state.trouble = Trouble {
-    has_save_failed: true,
-    has_set_aside: true,
-    has_load_failed: true,
-  }
+  player.state.trouble = Trouble { is_unsaved: true, has_set_aside: true, has_load_failed: true }
 
   expect player.types("n").lines()[1] == " Work not saved."
 }
