@@ -1,4 +1,5 @@
 // These tests run copies of the whole program, one after another or at once, on one simulated disk.
+import file_details
 import io
 import extra/tui
 import server/scenarios {
@@ -371,6 +372,51 @@ test "30 seconds after a signal, the game gives up and says so" with scenarios {
       window.signal(:term)
       expect window.wait_for_exit(29900ms) is none and window.wait_for_exit(200ms) == 143
       expect window.terminal_output().contains("needles: your work is not saved: ")
+    })
+  })
+}
+
+const first_file: Path = "data/needles/echo-1.json"
+
+fn on_the_disk(change: fn() fails io.Error) { scenarios.main_host().run_function(() => change()) }
+
+test "work that may not be read is named and left alone, and comes back" with scenarios {
+  on_one_disk(() => {
+    plays("echo 1", set_and_sew)
+    saved = read_file("data/needles/echo-1.json")
+    on_the_disk(() => file_details.chmod(first_file, 0o200))
+
+    window = start_window("echo 1")
+    expect types(window, "").contains("Work on echo 1 couldn't be read.")
+    types(window, "r")
+    expect becomes_true(1s, () => screen(window).contains("not saved"))
+    window.type_text("nrq")
+    expect window.wait_for_exit(5s) == 1 and not window.terminal_output().contains("amaged")
+    expect read_file("data/needles/echo-1.json") == saved
+
+    on_the_disk(() => file_details.chmod(first_file, 0o600))
+    again = start_window("echo 1")
+    expect has_all(types(again, ""), ["Finished", "your best 15 "])
+    expect types(again, "n").contains("══1:r══")
+  })
+}
+
+test "a link to good work is left alone" with scenarios {
+  on_one_disk(() => {
+    plays("echo 1", set_and_sew)
+    saved = read_file("data/needles/echo-1.json")
+    on_the_disk(() => {
+      io.rename(first_file, "data/elsewhere")
+      file_details.make_symlink("../elsewhere", first_file)
+    })
+
+    window = start_window("echo 1")
+    expect types(window, "").contains("Work on echo 1 couldn't be read.")
+    quits(window)
+    expect not window.terminal_output().contains("amaged")
+    expect read_file("data/elsewhere") == saved
+    on_the_disk(() => {
+      expect file_details.link_target(first_file) == "../elsewhere".bytes
     })
   })
 }
