@@ -186,3 +186,45 @@ test "windows that meet the same damage neither destroy it nor set each other's 
   expect io.read_text("data/needles/echo-1.json.damaged-1") == "moth"
   expect not io.exists("data/needles/echo-1.json.damaged-2")
 }
+
+// What may keep a file from being read.
+type Obstacle = write_only | no_rights | forbidden | link | link_to_absent_drive
+
+const first_file: Path = "data/needles/echo-1.json"
+
+fn while_out_of_reach(obstacle: Obstacle, scene: fn() fails io.Error) {
+  match obstacle {
+    :write_only | :no_rights => {
+      file_details.chmod(first_file, if obstacle is :write_only { 0o200 } else { 0 })
+      scene()
+      file_details.chmod(first_file, 0o600)
+    }
+    :forbidden => {
+      Fs.denied = ["data/needles/echo-1.json"]
+      scene()
+      Fs.denied = []
+    }
+    :link | :link_to_absent_drive => {
+      place: Path = if obstacle is :link { "data/elsewhere" } else { "data/away" }
+      io.rename(first_file, place)
+      file_details.make_symlink("../elsewhere", first_file)
+      scene()
+      expect file_details.link_target(first_file) == "../elsewhere".bytes
+      io.rename(place, first_file)
+    }
+  }
+}
+
+test "whatever keeps good work from being read, it stays as it is, and others are saved" {
+  saves(solving)
+  other = after("nr")
+  while_out_of_reach(each(Obstacle.all), () => {
+    if each(false, true) { expect not load().has_set_aside }
+    outcome = save([after(each("b", "rx", dearer)), other], first)
+    expect outcome.saved.keys() == [other.id] and not outcome.has_set_aside
+    expect outcome.failure is not none and load().works == [other]
+  })
+
+  expect load() == Loaded { works: [after(solving), other], last: first }
+  expect io.list_names("data/needles") == ["echo-1.json", "echo-2.json", "last.json"]
+}
