@@ -8,6 +8,7 @@ SPEC.md is a short brief, so these were decided here.
 - **Is the program's cost the lowest possible?** No. It's the cost of the hidden route, and a player may beat it.
 - **May a needle hang over the cloth's edge?** No, not even a paused one. The frame stops the whole bar.
 - **Does dropping a pause or a cut also drop the step that ends it?** No, `x` drops just one step. So the rest of the route may be out of turn, such as a resume with no pause, or a stitch while the threads are still cut. `r` and `R` stop at such a step, and it can be dropped too. A move that was made with the threads cut never becomes a stitch, nor a stitch such a move.
+- **Is a `last.json` that may not be read, or is a link, left alone like a design's file?** No, it's set aside as damaged. It holds no work, and leaving it would keep "not saved" on the screen for good.
 
 ## Rules that must always hold
 1. Every needle that isn't paused makes the same stitch, offset by its place on the bar. Nothing else marks the cloth.
@@ -67,5 +68,6 @@ SPEC.md is a short brief, so these were decided here.
 - While `q`, Ctrl-C, Ctrl-Z or a signal waits for a save that's overdue, the screen says only that. Keys do nothing meanwhile.
 - A save fails if another window keeps the folder busy for three seconds. After a signal, it's tried again for the whole 30 seconds.
 - If work is unsaved at Ctrl-C or a signal, standard error says why, and the exit code is the usual one for that.
-- Trouble with saved work is shown in place of the level's advice. Word that some was set aside, or couldn't be read, stays until I open another design.
-- A saved file that I may not read, or that isn't an ordinary file, is set aside as damaged. One that the disk fails to read is left where it is, and isn't saved over until it can be read.
+- Trouble with saved work is shown in place of the level's advice, and of the title if it needs a second line. Word that some was set aside, or couldn't be read, stays until I open another design.
+- The first design that couldn't be read is the first by level and number. One is also named whenever it's open or my changes wait for it, and no longer once it's been saved.
+- A design's file that can't be read for any reason is left where it is, and isn't saved over until it can be read. A folder or a pipe in its place is set aside as damaged.

@@ -10,6 +10,9 @@ import ./work { Work }
 
 pub data DesignId { level: Level, number: DesignNumber }
 
+// Designs are listed by level, and then by number.
+pub fn DesignId.rank(self) -> (Int, Int) { (Int(@level), @number) }
+
 // What's drawn on the cloth.
 pub type Look = both | design | stitches
 
@@ -17,9 +20,11 @@ pub type Look = both | design | stitches
 pub data Trouble {
   // Whether saving has failed, or is overdue.
   is_unsaved: Bool = false,
-  // These two are shown until another design is opened.
+  // The rest are shown until another design is opened.
   has_set_aside: Bool = false,
   has_load_failed: Bool = false,
+  // A design whose saved work couldn't be read.
+  unread: DesignId? = none,
 }
 
 pub type App {

@@ -3,7 +3,7 @@ import io
 import tasks
 import extra/term_ui as ui
 import ./app { App, DesignId, Trouble }
-import ./saves { Outcome }
+import ./saves { Loaded, Outcome }
 import ./view
 import ./work { Work }
 
@@ -28,6 +28,7 @@ pub shared port Outbox = Unsaved {
   settle,
   report,
   last_failure,
+  unread_to_name,
   has_work,
   time_until_overdue,
   current_stage,
@@ -52,9 +53,13 @@ pub type Unsaved {
   failure: io.Error? = none,
   // Whether a try has set work aside since the last report.
   has_set_aside: Bool = false,
+  // The designs whose files couldn't be read, and haven't been saved since.
+  unread: Set<DesignId>,
 }
 
-pub fn Unsaved.new(open: DesignId) -> Unsaved { Unsaved { open } }
+pub fn Unsaved.new(open: DesignId, loaded: Loaded) -> Unsaved {
+  Unsaved { open, unread: loaded.unread }
+}
 
 fn Unsaved.post(edit self, take works: List<Work>, open: DesignId, now: MonotonicTime) {
   for work in take works {
@@ -111,6 +116,7 @@ fn Unsaved.settle(edit self, batch: Batch, outcome: Outcome, now: MonotonicTime)
 
   @saved_open = if outcome.failure is none { batch.open } else { none }
   @failure = outcome.failure
+  @unread = @unread.union(outcome.unread).difference(outcome.saved)
   if outcome.has_set_aside { @has_set_aside = true }
   if @stage is :last_try_begun { @stage = :last_try_over }
   tried.wake_all()
@@ -121,6 +127,13 @@ fn Unsaved.report(edit self) -> Trouble {
   Trouble { is_unsaved: @failure is not none, has_set_aside: replace(edit @has_set_aside, false) }
 }
 
+// Chooses the design that the screen names as unread, where it has been naming `named`.
+fn Unsaved.unread_to_name(self, named: DesignId?, open: DesignId) -> DesignId? {
+  if named is some(id) and @unread.has(id) { return id }
+  if @unread.has(open) { return open }
+  @unread.keys().filter(id => @works.has(id)).min_by(id => id.rank())
+}
+
 fn Unsaved.last_failure(self) -> io.Error? { @failure }
 
 // Tells the player how the saving is going, and has the view run again when a change is overdue.
@@ -129,6 +142,7 @@ pub fn report(edit state: App) {
   time_left = Outbox.time_until_overdue(Clock.monotonic())
   state.trouble.is_unsaved = news.is_unsaved or time_left == 0s
   if news.has_set_aside { state.trouble.has_set_aside = true }
+  state.trouble.unread = Outbox.unread_to_name(state.trouble.unread, state.id)
   if 0s < time_left <= patience { _ = ui.after("overdue", time_left) }
 }
 

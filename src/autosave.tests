@@ -420,3 +420,34 @@ test "a link to good work is left alone" with scenarios {
     })
   })
 }
+
+test "the first design that can't be read is named, and then any that's opened" with scenarios {
+  on_one_disk(() => {
+    for design in ["leap 1", "overlay 10", "overlay 9"] {
+      plays(design, "r")
+      on_the_disk(() => file_details.chmod("data/needles/{design.replace(" ", "-")}.json", 0))
+    }
+
+    window = start_window("overlay 8")
+    expect types(window, "").contains("Work on overlay 9 couldn't be read.")
+    expect not types(window, "p").contains("couldn't be read")
+    expect types(window, "nnn").contains("Work on overlay 10 couldn't be read.")
+    quits(window)
+  })
+}
+
+test "a file that can't be read during play is named until its work is saved" with scenarios {
+  on_one_disk(() => {
+    plays("echo 1", set_and_sew)
+    window = start_window("echo 1")
+    on_the_disk(() => file_details.chmod(first_file, 0))
+    types(window, "un")
+    wait(1s)
+    expect types(window, "n").contains("Work not saved. Work on echo 1 couldn't be read.")
+
+    on_the_disk(() => file_details.chmod(first_file, 0o600))
+    expect becomes_true(1s, () => screen(window).contains("Find the shape"))
+    quits(window)
+    expect has_all(types(start_window("echo 1"), ""), ["Cost 14 ", "your best 15 "])
+  })
+}

@@ -27,9 +27,7 @@ pub type Listing {
 pub fn Listing.new(entries: [Entry], open: DesignId) -> Listing {
   claim every entry: Entry { result.entries.has(entry) == entries.has(entry) }
 
-  var listing = Listing {
-    entries: entries.sorted_by(entry => (Int(entry.id.level), entry.id.number)),
-  }
+  var listing = Listing { entries: entries.sorted_by(entry => entry.id.rank()) }
 
   listing.move(listing.entries.find_where(entry => entry.id == open) else 0)
   listing

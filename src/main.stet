@@ -11,7 +11,7 @@ import ./app { App, DesignId }
 import ./autosave { Outbox, Unsaved }
 import ./level { Level }
 import ./puzzle { DesignNumber }
-import ./saves
+import ./saves { Loaded }
 import ./view
 
 // Every Needle at Once, an embroidery puzzle. With no arguments, it opens the design that you
@@ -34,11 +34,11 @@ fn Options.first_design(self, last: DesignId?) -> DesignId {
   DesignId { level: @level else :echo, number: @design else (1 + Random.below(random_designs)) }
 }
 
-fn start(options: Options) -> App {
-  loaded = saves.load()
+fn start(options: Options, loaded: Loaded) -> App {
   var state = App.new(options.first_design(loaded.last), loaded.works)
   state.trouble.has_set_aside = loaded.has_set_aside
-  state.trouble.has_load_failed = loaded.is_partial
+  state.trouble.has_load_failed = loaded.is_partial and loaded.unread.is_empty()
+  state.trouble.unread = loaded.unread.keys().min_by(id => id.rank())
   palette = terminal.palette(:output)
   state.has_letters = palette is :plain | :no_color
   state.has_few_colors = palette is :ansi16
@@ -72,8 +72,10 @@ fn run_view(edit state: App) -> ui.Ending {
 }
 
 // Plays until the player leaves, and returns the exit code.
-fn play(edit state: App) -> u8 {
-  with Outbox = Unsaved.new(state.id) {
+fn play(options: Options) -> u8 {
+  loaded = saves.load()
+  var state = start(options, loaded)
+  with Outbox = Unsaved.new(state.id, loaded) {
     var ending = run_view(edit state)
 
     // The game is only suspended between views, when it can't be holding the folder's lock.
@@ -95,8 +97,7 @@ pub fn main() -> u8 {
 
   // The last save is made before the terminal is put back, so that a second Ctrl-C can't stop it.
   (exit_code, received) = terminal.full_screen(time_to_stop, screen => with ScreenIo = screen.io() {
-    var state = start(options)
-    play(edit state)
+    play(options)
   }) catch e {
     return io.report(1, "needles: can't use the terminal: {e}")
   }

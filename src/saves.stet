@@ -54,6 +54,8 @@ pub data Loaded {
   has_set_aside: Bool = false,
   // Whether some saved work is left out, because it couldn't be read.
   is_partial: Bool = false,
+  // The designs that are known to be among that.
+  unread: Set<DesignId> = Set(),
 }
 
 pub fn load() -> Loaded {
@@ -71,17 +73,21 @@ fn Loaded.read_folder(edit self) {
   works = parallel.map(files, ((id, contents)) => Work.decode(id, try contents))
   @works = works.filter_map(work => work)
   @last = if glance(folder, last_name) is some(contents) { decode_last(contents) } else { none }
-  if @works.size == ids.size and (@last is not none or not folder.exists(last_name)) { return }
+  for at, id in ids {
+    if works[at] is none { @unread.add(id) }
+  }
+
+  if @unread.is_empty() and (@last is not none or not folder.exists(last_name)) { return }
 
   // The rest are read again under the lock, as another window may have replaced them by now.
   _lock = folder.lock(lock_wait)
-  for at, id in ids {
-    if works[at] is not none { continue }
+  for id in @unread.keys() {
     found = read_work(folder, id, edit @has_set_aside) catch _ {
       @is_partial = true
       continue
     }
 
+    @unread.swap_remove(id)
     if found is some(work) { @works.push(work) }
   }
 
@@ -118,8 +124,9 @@ fn read_or_set_aside<T: Owned>(
   found = decode(folder.read(name)) catch e {
     match e.reason {
       :missing => return none
-      :denied | :is_folder | :link | :not_file => none
-      // This may pass, and the file may hold a best, so it's neither moved nor saved over.
+      :is_folder | :not_file => none
+      :denied | :link if name == last_name => none  // It holds no work.
+      // This may be mended, and the file may hold a best, so it's neither moved nor saved over.
       else => fail e
     }
   }
@@ -137,6 +144,8 @@ fn read_or_set_aside<T: Owned>(
 pub data Outcome {
   // The designs whose work is now safely on the disk.
   saved: Set<DesignId> = Set(),
+  // Those that weren't saved because their files couldn't be read.
+  unread: Set<DesignId> = Set(),
   has_set_aside: Bool = false,
   failure: io.Error? = none,
 }
@@ -179,7 +188,12 @@ fn Outcome.stage_last(edit self, edit batch: SaveBatch, folder: Folder, design: 
 
 fn Outcome.stage_work(edit self, edit batch: SaveBatch, folder: Folder, work: Work) {
   name = file_name(work.id)
-  merged = work.over(read_work(folder, work.id, edit @has_set_aside))
+  earlier = read_work(folder, work.id, edit @has_set_aside) catch e {
+    @unread.add(work.id)
+    fail e
+  }
+
+  merged = work.over(earlier)
   if merged.game.is_started() {
     batch.stage(folder, name, SaveOptions {}, add => add(merged.encode()))
   } else {

@@ -139,10 +139,16 @@ test "a damaged file isn't removed with its design's work" {
   expect io.read_text("data/needles/echo-1.json.damaged-1") == "moth"
 }
 
-test "what isn't a file that can be read is set aside too" {
+test "a folder or a pipe is set aside too, and so is a last.json that can't be read" {
   saves("nr")
-  path: Path = "data/needles/echo-1.json"
-  match each("folder", "link", "pipe", "secret") {
+  (name, kind) = each(
+    (each("echo-1.json", "last.json"), each("folder", "pipe")),
+    ("last.json", each("link", "secret")),
+  )
+
+  path: Path = "data/needles/{name}"
+  io.remove(path)
+  match kind {
     "folder" => io.make_folders(path)
     "link" => file_details.make_symlink("nowhere", path)
     "pipe" => file_details.make_pipe(path, 0o600)
@@ -152,7 +158,8 @@ test "what isn't a file that can be read is set aside too" {
     }
   }
 
-  expect load() == Loaded { works: [after("nr")], last: after("nr").id, has_set_aside: true }
+  last: DesignId? = if name == "last.json" { none } else { after("nr").id }
+  expect load() == Loaded { works: [after("nr")], last, has_set_aside: true }
   saves("r")
 }
 
@@ -160,7 +167,13 @@ test "a damaged file that can't be set aside is left out, and isn't saved over" 
   saves("nr")
   io.save("data/needles/echo-1.json", "moth")
   file_details.chmod("data/needles", 0o500)
-  expect load() == Loaded { works: [after("nr")], last: after("nr").id, is_partial: true }
+  expect load() == Loaded {
+    works: [after("nr")],
+    last: after("nr").id,
+    is_partial: true,
+    unread: Set.of([first]),
+  }
+
   expect save([after("r")], first).saved.is_empty()
   expect io.read_text("data/needles/echo-1.json") == "moth"
 }
@@ -222,7 +235,9 @@ test "whatever keeps good work from being read, it stays as it is, and others ar
     if each(false, true) { expect not load().has_set_aside }
     outcome = save([after(each("b", "rx", dearer)), other], first)
     expect outcome.saved.keys() == [other.id] and not outcome.has_set_aside
-    expect outcome.failure is not none and load().works == [other]
+    expect outcome.failure is not none and outcome.unread.keys() == [first]
+    expect load()
+      == Loaded { works: [other], last: first, is_partial: true, unread: Set.of([first]) }
   })
 
   expect load() == Loaded { works: [after(solving), other], last: first }

@@ -55,16 +55,31 @@ fn ask_for_room(trouble: Trouble) {
   ui.text(
     "The cloth needs a terminal of {page_width} by {page_height}. Enlarge it, or press q to quit."
   )
-  if warning_of(trouble) is some(text) { ui.text(text, style: warning) }
+  for line in warning_lines(trouble) { ui.text(line, style: warning) }
 }
 
-// All three fit on one line.
-fn warning_of(trouble: Trouble) -> Text? {
-  var parts = List<Text>()
-  if trouble.is_unsaved { parts.push("Work not saved.") }
-  if trouble.has_set_aside { parts.push("Damaged saved work was set aside.") }
-  if trouble.has_load_failed { parts.push("Some work couldn't be read.") }
-  if parts.is_empty() { none } else { parts.join(" ") }
+// Returns one line, or two if they don't all fit on one.
+fn warning_lines(trouble: Trouble) -> List<Text> {
+  var warnings = List<Text>()
+  if trouble.is_unsaved { warnings.push("Work not saved.") }
+  if trouble.unread is some(id) {
+    warnings.push("Work on {id.level.name} {id.number} couldn't be read.")
+  } else if trouble.has_load_failed {
+    warnings.push("Some work couldn't be read.")
+  }
+
+  if trouble.has_set_aside { warnings.push("Damaged saved work was set aside.") }
+
+  var lines = List<Text>()
+  for text in warnings {
+    if edit lines.last() is some(line) and line.size + 1 + text.size <= page_width - 2 {
+      line.add(" {text}")
+    } else {
+      lines.push(text)
+    }
+  }
+
+  lines
 }
 
 fn handle_events(edit state: App) {
@@ -85,15 +100,15 @@ fn handle_events(edit state: App) {
 
 fn page(state: App) -> Frame {
   var frame = Frame.new((page_width, page_height))
-  frame.put(1, 0, "Every Needle at Once", strong)
-  put_right(
-    edit frame,
-    0,
-    "level {Int(state.id.level) + 1}: {state.id.level.name} · design {state.id.number}",
-  )
+  warnings = warning_lines(state.trouble)
 
-  trouble = warning_of(state.trouble)
-  if trouble is some(text) { frame.put(1, 1, text, warning) }
+  // A second line of warnings takes the title's place, and the design's too if it has to.
+  heading = warnings.get(1) else "Every Needle at Once"
+  design = "level {Int(state.id.level) + 1}: {state.id.level.name} · design {state.id.number}"
+  frame.put(1, 0, heading, if warnings.size > 1 { warning } else { strong })
+  if heading.size + 2 + design.char_count() <= page_width - 2 { put_right(edit frame, 0, design) }
+
+  if warnings.first() is some(line) { frame.put(1, 1, line, warning) }
   if state.is_help_open {
     for row, line in help.text().lines() { frame.put(1, 2 + row, line, plain) }
     return frame
@@ -105,7 +120,7 @@ fn page(state: App) -> Frame {
     return frame
   }
 
-  if trouble is none { frame.put(1, 1, level.advice(state.id.level), faint) }
+  if warnings.is_empty() { frame.put(1, 1, level.advice(state.id.level), faint) }
 
   game = state.game
   tape = if state.demo is some(shown) { shown.tape } else { game.tape }
