@@ -451,3 +451,83 @@ test "a file that can't be read during play is named until its work is saved" wi
     expect has_all(types(start_window("echo 1"), ""), ["Cost 14 ", "your best 15 "])
   })
 }
+
+const replaced = "Other work was replaced and kept."
+const ten_stitches = "kkljjhjhjj"
+
+// Brings the first kept copy back as README.md says, and expects those ten stitches.
+fn brings_back_ten_stitches() {
+  kept = read_file("data/needles/echo-1.json.kept-1") else panic("no copy was kept")
+  write_file("data/needles/echo-1.json", kept)
+  expect has_all(types(start_window("echo 1"), ""), [
+    "1:r═",
+    "2:y═",
+    "3:g═",
+    "Route ↑↑→↓↓←↓←↓↓ Cost 10 ",
+    " 15 to sew",
+  ])
+}
+
+test "an older window keeps the route that it replaces, and says so" with scenarios {
+  on_one_disk(() => {
+    plays("echo 1", "ky")
+    windows = [1, 2].map(_ => start_window("echo 1"))
+    quits(windows[0], "hhhhhhhrllllllllllllllg\r{ten_stitches}")
+    if each(false, true) {
+      windows[1].type_text("l")
+      expect becomes_true(2s, () => screen(windows[1]).contains(replaced))
+      quits(windows[1])
+    } else {
+      quits(windows[1], "l")
+    }
+
+    expect windows[1].terminal_output().contains("replaced, and kept as echo-1.json.kept-1")
+    next = start_window("echo 1")
+    expect types(next, "").contains("══1:y══") and not screen(next).contains("2:")
+    quits(next)
+    brings_back_ten_stitches()
+  })
+}
+
+test "a route is kept if its folder was away at the start" with scenarios {
+  on_one_disk(() => {
+    on_the_disk(() => {
+      io.make_folders("data/drive")
+      file_details.make_symlink("drive", "data/needles")
+    })
+
+    plays("echo 1", "kyhhhhhhhrllllllllllllllg\r{ten_stitches}")
+    on_the_disk(() => io.rename("data/drive", "data/away"))
+    window = start_window("echo 1")
+    on_the_disk(() => io.rename("data/away", "data/drive"))
+    window.type_text("r")
+    expect becomes_true(2s, () => screen(window).contains(replaced))
+    quits(window)
+    brings_back_ten_stitches()
+  })
+}
+
+fn saved_names() -> List<Text> {
+  scenarios.main_host().run_function(() => io.list_names("data/needles"))
+}
+
+test "windows on different designs keep no copies, and warn of nothing" with scenarios {
+  on_one_disk(() => {
+    (first, second) = (start_window("echo 1"), start_window("echo 2"))
+    for (window, keys) in [(first, set_and_sew), (first, "Uj"), (second, "r")] {
+      types(window, keys)
+      wait(2s)
+    }
+
+    quits(first)
+    quits(second, "x")
+    third = start_window("echo 1")
+    quits(third, "l")
+    for window in [first, second, third] {
+      output = window.terminal_output()
+      expect not output.contains("replaced") and not output.contains("not saved")
+    }
+
+    expect saved_names() == ["echo-1.json", "last.json"]
+  })
+}
