@@ -5,9 +5,14 @@ import extra/tui
 import server/scenarios {
   HostProcess, becomes_true, consistently, read_file, start_command, wait, write_file,
 }
+import /test/typist
+import ./bar { Bar }
+import ./machine { Step }
 import ./main
 
-const set_and_sew = "kyhhhhhhhrllllllllllllllg\rkkljjhjhjjjhkkl"
+const set_needles = "kyhhhhhhhrllllllllllllllg\r"
+const sew = "kkljjhjhjjjhkkl"
+const set_and_sew = set_needles + sew
 
 fn on_one_disk(scene: fn()) {
   scenarios.run(main.main, autostart: false, settings: ["XDG_DATA_HOME=data"], scene: () => scene())
@@ -496,7 +501,7 @@ test "a route is kept if its folder was away at the start" with scenarios {
       file_details.make_symlink("drive", "data/needles")
     })
 
-    plays("echo 1", "kyhhhhhhhrllllllllllllllg\r{ten_stitches}")
+    plays("echo 1", set_needles + ten_stitches)
     on_the_disk(() => io.rename("data/drive", "data/away"))
     window = start_window("echo 1")
     on_the_disk(() => io.rename("data/away", "data/drive"))
@@ -530,4 +535,103 @@ test "windows on different designs keep no copies, and warn of nothing" with sce
 
     expect saved_names() == ["echo-1.json", "last.json"]
   })
+}
+
+const first_design = DesignId { level: :echo, number: 1 }
+
+// The work in each file of the first design, whether it's the saved one or a copy.
+fn files_of_first_design() -> Map<Text, Work> {
+  Map.of(saved_names().filter(name => name.starts_with("echo-1.json")), name => {
+    contents = read_file("data/needles/{name}") else panic("it's gone")
+    (name, Work.decode(first_design, contents) else panic("it's damaged"))
+  })
+}
+
+// The needles and the steps of the kept route, and those of the best try.
+fn routes_in(work: Work?) -> List<(Bar, List<Step>)> {
+  game = (work else return []).game
+  made = game.tape.machine
+  var routes = [(made.bar, made.route + game.tape.undone.reversed())].filter(((setup, steps)) => {
+    setup.needles.size + steps.size > 0
+  })
+
+  if game.best_try is some(best) { routes.push((best.bar, best.route)) }
+  routes
+}
+
+// A window, a model of its game, and the routes that it has loaded or saved.
+type Witness { window: HostProcess, state: App, known: List<(Bar, List<Step>)> }
+
+fn Witness.new() -> Witness {
+  window = start_window("echo 1")
+  saved = files_of_first_design().get("echo-1.json").map(work => work)
+  Witness {
+    window,
+    state: App.new(first_design, if saved is some(work) { [work] } else { [] }),
+    known: routes_in(saved),
+  }
+}
+
+table Burst | keys: Str {
+  cursor    | "l"
+  needle    | "r"
+  remove    | "x"
+  stitches  | "\rkh"
+  undo      | "u"
+  unpick    | "U{"x".repeat(17)}\tx{"hhhhhhhx".repeat(2)}"
+  rethread  | "\t"
+  finish    | set_and_sew
+  dear      | "{set_needles}kj{sew}"
+  sew_again | "U{sew}"
+}
+
+type Turn = first(Burst) | second(Burst) | restart_first
+
+test "a window keeps a copy of just the routes that it replaces without having had them" (
+  turns: List<Turn>,
+) with scenarios {
+  opening: List<Turn> = each(
+    [],
+    // In the end, only the dearer best is new to the second window.
+    [:first(:dear), :first(:unpick), :second(:finish)],
+    [:first(:needle), :second(:needle), :second(:cursor), :first(:remove)],
+  )
+
+  on_one_disk(() => {
+    var players = [Witness.new(), Witness.new()]
+    for turn in opening + turns.first_items(8) {
+      match turn {
+        :first(burst) => players[0].takes_turn(burst)
+        :second(burst) => players[1].takes_turn(burst)
+        :restart_first => {
+          quits(players[0].window)
+          players[0] = Witness.new()
+        }
+      }
+    }
+  })
+}
+
+fn Witness.takes_turn(edit self, burst: Burst) {
+  before = files_of_first_design()
+  @window.type_text(burst.keys)
+  wait(600ms)
+  after = files_of_first_design()
+  expect before.all((name, work) => name == "echo-1.json" or after.get(name) == work)
+
+  typist.types(edit @state, burst.keys.replace("\r", "\n"))
+  if @state.take_changes().is_empty() {
+    expect after == before
+    return
+  }
+
+  @known.append(routes_in(after.get("echo-1.json")))
+  unknown = routes_in(before.get("echo-1.json")).filter(route => not @known.has(route))
+  copies = after.filter((name, _) => name != "echo-1.json")
+  if unknown.is_empty() {
+    expect copies.all((name, _) => before.has(name))
+  } else {
+    expect unknown.all(route => copies.any((_, work) => routes_in(work).has(route)))
+    expect screen(@window).contains(replaced)
+  }
 }
