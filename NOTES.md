@@ -32,6 +32,7 @@ SPEC.md is a short brief, so these were decided here.
 19. Dropping a step never loses, adds or reorders a stitch, but for the one that I drop.
 20. A game that I've suspended with Ctrl-Z never keeps another window from saving.
 21. If a change of mine has been unsaved for two seconds, the screen says so wherever it shows my work.
+22. Saved needles and routes that a window has never loaded or saved are never destroyed by it.
 
 ## Other rules
 - The cloth has 19 by 7 holes. Needles are free, no two share a place, and their places and threads are fixed for the whole route.
@@ -62,12 +63,14 @@ SPEC.md is a short brief, so these were decided here.
 - The design that I was last on needn't have any work. With several windows, it's that of the last one to save or quit. If it isn't known, a random one opens.
 - A level with no number opens a random design of that level, even if work is saved.
 - The design that I was last on isn't part of my work. If only that can't be saved, the screen says "not saved", but `q` exits with 0.
+- A dearer best's route is kept in a copy like any other route, if it came from another window. The cursor, how many steps are undone and whose pauses are whose don't make work another window's.
+- If the copy can't be made, the work isn't replaced, and mine is "not saved". Work that's already in a copy isn't copied again.
 - If two windows' bests on a design tie, the one that was saved first stays.
 - Ctrl-Z waits for a save, however slow, and then suspends the game even if the save failed.
 - Once a change has waited two seconds, "not saved" stays until all my work is saved, even changes that are newer. Opening another design isn't such a change.
 - While `q`, Ctrl-C, Ctrl-Z or a signal waits for a save that's overdue, the screen says only that. Keys do nothing meanwhile.
 - A save fails if another window keeps the folder busy for three seconds. After a signal, it's tried again for the whole 30 seconds.
 - If work is unsaved at Ctrl-C or a signal, standard error says why, and the exit code is the usual one for that.
-- Trouble with saved work is shown in place of the level's advice, and of the title if it needs a second line. Word that some was set aside, or couldn't be read, stays until I open another design.
+- Trouble with saved work is shown in place of the level's advice, and of the title if it needs a second line. Word that some was set aside, was replaced or couldn't be read, stays until I open another design.
 - The first design that couldn't be read is the first by level and number. One is also named whenever it's open or my changes wait for it, and no longer once it's been saved.
 - A design's file that can't be read for any reason is left where it is, and isn't saved over until it can be read. A folder or a pipe in its place is set aside as damaged.

@@ -22,6 +22,8 @@ pub data Trouble {
   is_unsaved: Bool = false,
   // The rest are shown until another design is opened.
   has_set_aside: Bool = false,
+  // Whether saved work that this window never had was replaced, and kept as a copy.
+  has_replaced: Bool = false,
   has_load_failed: Bool = false,
   // A design whose saved work couldn't be read.
   unread: DesignId? = none,

@@ -5,7 +5,7 @@ import extra/term_ui as ui
 import ./app { App, DesignId, Trouble }
 import ./saves { Loaded, Outcome }
 import ./view
-import ./work { Work }
+import ./work { Fingerprint, Work }
 
 // The pause after each try. What changes meanwhile is saved together.
 const interval = 250ms
@@ -28,6 +28,7 @@ pub shared port Outbox = Unsaved {
   settle,
   report,
   last_failure,
+  kept_copies,
   unread_to_name,
   has_work,
   time_until_overdue,
@@ -51,14 +52,19 @@ pub type Unsaved {
   oldest_untried_change: MonotonicTime? = none,
   // Why the latest try failed.
   failure: io.Error? = none,
-  // Whether a try has set work aside since the last report.
+  // What the tries have done since the last report.
   has_set_aside: Bool = false,
+  has_replaced: Bool = false,
+  // The needles and routes that this window has loaded or written.
+  known: Set<Fingerprint>,
+  // The names of all the copies that it has kept of other work.
+  copies: Set<Text> = Set(),
   // The designs whose files couldn't be read, and haven't been saved since.
   unread: Set<DesignId>,
 }
 
 pub fn Unsaved.new(open: DesignId, loaded: Loaded) -> Unsaved {
-  Unsaved { open, unread: loaded.unread }
+  Unsaved { open, known: loaded.fingerprints(), unread: loaded.unread }
 }
 
 fn Unsaved.post(edit self, take works: List<Work>, open: DesignId, now: MonotonicTime) {
@@ -93,13 +99,13 @@ fn Unsaved.wants_try(self) -> Bool {
   }
 }
 
-data Batch { works: List<Work>, open: DesignId }
+data Batch { works: List<Work>, open: DesignId, known: Set<Fingerprint> }
 
 // Begins a try.
 fn Unsaved.batch(edit self) -> Batch {
   if @stage is :last_try_asked { @stage = :last_try_begun }
   @oldest_untried_change = none
-  Batch { works: @works.values(), open: @open }
+  Batch { works: @works.values(), open: @open, known: @known }
 }
 
 fn Unsaved.settle(edit self, batch: Batch, outcome: Outcome, now: MonotonicTime) {
@@ -118,13 +124,20 @@ fn Unsaved.settle(edit self, batch: Batch, outcome: Outcome, now: MonotonicTime)
   @failure = outcome.failure
   @unread = @unread.union(outcome.unread).difference(outcome.saved)
   if outcome.has_set_aside { @has_set_aside = true }
+  if not outcome.copies.is_empty() { @has_replaced = true }
+  @copies.extend(outcome.copies)
+  @known.extend(outcome.written)
   if @stage is :last_try_begun { @stage = :last_try_over }
   tried.wake_all()
 }
 
-// A failure is reported until a try succeeds, but setting work aside only once.
+// A failure is reported until a try succeeds, but the rest only once.
 fn Unsaved.report(edit self) -> Trouble {
-  Trouble { is_unsaved: @failure is not none, has_set_aside: replace(edit @has_set_aside, false) }
+  Trouble {
+    is_unsaved: @failure is not none,
+    has_set_aside: replace(edit @has_set_aside, false),
+    has_replaced: replace(edit @has_replaced, false),
+  }
 }
 
 // Chooses the design that the screen names as unread, where it has been naming `named`.
@@ -134,6 +147,8 @@ fn Unsaved.unread_to_name(self, named: DesignId?, open: DesignId) -> DesignId? {
   @unread.keys().filter(id => @works.has(id)).min_by(id => id.rank())
 }
 
+fn Unsaved.kept_copies(self) -> List<Text> { @copies.keys() }
+
 fn Unsaved.last_failure(self) -> io.Error? { @failure }
 
 // Tells the player how the saving is going, and has the view run again when a change is overdue.
@@ -142,6 +157,7 @@ pub fn report(edit state: App) {
   time_left = Outbox.time_until_overdue(Clock.monotonic())
   state.trouble.is_unsaved = news.is_unsaved or time_left == 0s
   if news.has_set_aside { state.trouble.has_set_aside = true }
+  if news.has_replaced { state.trouble.has_replaced = true }
   state.trouble.unread = Outbox.unread_to_name(state.trouble.unread, state.id)
   if 0s < time_left <= patience { _ = ui.after("overdue", time_left) }
 }
@@ -172,7 +188,7 @@ pub fn while_saving<R>(play: fn() -> R) -> R {
 fn keep_saving() {
   while posted.wait_until(() => Outbox.wants_try()) {
     batch = Outbox.batch()
-    outcome = saves.save(batch.works, batch.open)
+    outcome = saves.save(batch.works, batch.open, batch.known)
     Outbox.settle(batch, outcome, Clock.monotonic())
     _ = posted.wait_until(interval, () => Outbox.current_stage() is :last_try_asked)
   }
@@ -214,7 +230,14 @@ fn wait_for_last_try() {
 // error.
 pub fn finish() -> Bool {
   if Outbox.report().has_set_aside { Log.line("needles: damaged saved work was set aside") }
-  if not Outbox.has_work() { return true }
-  if Outbox.last_failure() is some(e) { Log.line("needles: your work is not saved: {e}") }
-  false
+  if Outbox.has_work() and Outbox.last_failure() is some(e) {
+    Log.line("needles: your work is not saved: {e}")
+  }
+
+  // These are all named, since the screen may only have told of one for a moment.
+  for name in Outbox.kept_copies() {
+    Log.line("needles: other work was replaced, and kept as {name}")
+  }
+
+  not Outbox.has_work()
 }

@@ -462,8 +462,7 @@ const ten_stitches = "kkljjhjhjj"
 
 // Brings the first kept copy back as README.md says, and expects those ten stitches.
 fn brings_back_ten_stitches() {
-  kept = read_file("data/needles/echo-1.json.kept-1") else panic("no copy was kept")
-  write_file("data/needles/echo-1.json", kept)
+  on_the_disk(() => io.copy_file("{first_file}.kept-1", first_file))
   expect has_all(types(start_window("echo 1"), ""), [
     "1:r═",
     "2:y═",
@@ -559,7 +558,7 @@ fn routes_in(work: Work?) -> List<(Bar, List<Step>)> {
   routes
 }
 
-// A window, a model of its game, and the routes that it has loaded or saved.
+// A window, a model of its game, and the routes that it has loaded or made.
 type Witness { window: HostProcess, state: App, known: List<(Bar, List<Step>)> }
 
 fn Witness.new() -> Witness {
@@ -625,8 +624,10 @@ fn Witness.takes_turn(edit self, burst: Burst) {
     return
   }
 
-  @known.append(routes_in(after.get("echo-1.json")))
-  unknown = routes_in(before.get("echo-1.json")).filter(route => not @known.has(route))
+  @known.append(routes_in(Work.new(first_design, @state.game)))
+  staying = routes_in(after.get("echo-1.json"))
+  unknown = routes_in(before.get("echo-1.json"))
+    .filter(route => not @known.has(route) and not staying.has(route))
   copies = after.filter((name, _) => name != "echo-1.json")
   if unknown.is_empty() {
     expect copies.all((name, _) => before.has(name))

@@ -12,7 +12,7 @@ import tasks
 import ./app { DesignId }
 import ./level { Level }
 import ./puzzle { DesignNumber }
-import ./work { Work }
+import ./work { Fingerprint, Work }
 
 const last_name = "last.json"
 
@@ -56,6 +56,10 @@ pub data Loaded {
   is_partial: Bool = false,
   // The designs that are known to be among that.
   unread: Set<DesignId> = Set(),
+}
+
+pub fn Loaded.fingerprints(self) -> Set<Fingerprint> {
+  Set.of(@works.flat_map(work => work.fingerprints()))
 }
 
 pub fn load() -> Loaded {
@@ -146,19 +150,23 @@ pub data Outcome {
   saved: Set<DesignId> = Set(),
   // Those that weren't saved because their files couldn't be read.
   unread: Set<DesignId> = Set(),
+  // This window's needles and routes that may now be on the disk, even if the save then failed.
+  written: List<Fingerprint> = [],
+  // The names of the copies in which replaced work was kept.
+  copies: List<Text> = [],
   has_set_aside: Bool = false,
   failure: io.Error? = none,
 }
 
 // Saves each of these, and that the player is on the design `last`. A file that fails doesn't stop
-// the others.
-pub fn save(works: [Work], last: DesignId) -> Outcome {
+// the others. `known` has the needles and routes that this window has loaded or written.
+pub fn save(works: [Work], last: DesignId, known: Set<Fingerprint>) -> Outcome {
   path = location() catch e { return Outcome { failure: e } }
 
   // The screen has to go on, to say that the work isn't saved, even if the disk doesn't answer.
   cores.without_blocking(() => {
     var outcome = Outcome {}
-    outcome.write_folder(path, works, last) catch e {
+    outcome.write_folder(path, works, last, known) catch e {
       outcome.saved.clear()
       outcome.failure = e
     }
@@ -169,13 +177,19 @@ pub fn save(works: [Work], last: DesignId) -> Outcome {
   }
 }
 
-fn Outcome.write_folder(edit self, path: Path, works: [Work], last: DesignId) {
+fn Outcome.write_folder(
+  edit self,
+  path: Path,
+  works: [Work],
+  last: DesignId,
+  known: Set<Fingerprint>,
+) {
   folder = Folder.open_or_create(path)
   _lock = folder.lock(lock_wait)
   file_changes.save_many((edit batch) => {
     @stage_last(edit batch, folder, last) catch e { @failure = e }
     for work in works {
-      @stage_work(edit batch, folder, work) catch e { @failure = e }
+      @stage_work(edit batch, folder, work, known) catch e { @failure = e }
       if not tasks.yield_now() { fail folder.error("", :canceled) }
     }
   })
@@ -186,7 +200,13 @@ fn Outcome.stage_last(edit self, edit batch: SaveBatch, folder: Folder, design: 
   batch.stage(folder, last_name, SaveOptions {}, add => add(json.encode(LastDesign { design })))
 }
 
-fn Outcome.stage_work(edit self, edit batch: SaveBatch, folder: Folder, work: Work) {
+fn Outcome.stage_work(
+  edit self,
+  edit batch: SaveBatch,
+  folder: Folder,
+  work: Work,
+  known: Set<Fingerprint>,
+) {
   name = file_name(work.id)
   earlier = read_work(folder, work.id, edit @has_set_aside) catch e {
     @unread.add(work.id)
@@ -194,6 +214,11 @@ fn Outcome.stage_work(edit self, edit batch: SaveBatch, folder: Folder, work: Wo
   }
 
   merged = work.over(earlier)
+  if earlier is some(other) and is_lost(other, merged, known) {
+    @copies.push(keep_copy(folder, other))
+  }
+
+  @written.append(work.fingerprints())
   if merged.game.is_started() {
     batch.stage(folder, name, SaveOptions {}, add => add(merged.encode()))
   } else {
@@ -201,4 +226,31 @@ fn Outcome.stage_work(edit self, edit batch: SaveBatch, folder: Folder, work: Wo
   }
 
   @saved.add(work.id)
+}
+
+// Whether saving `later` would destroy needles or a route in `earlier` that aren't `known`.
+fn is_lost(earlier: Work, later: Work, known: Set<Fingerprint>) -> Bool {
+  unknown = earlier.fingerprints().filter(route => not known.has(route))
+  unknown.any(route => not later.fingerprints().has(route))
+}
+
+// Puts a copy of `work` safely on the disk, and returns its name.
+fn keep_copy(folder: Folder, work: Work) -> Text {
+  contents = work.encode().into_bytes()
+  var number = 1
+  loop {
+    name = "{file_name(work.id)}.kept-{number}"
+    if not folder.exists(name) {
+      folder.save_new(name, contents, mode: SaveOptions {}.mode)
+      return name
+    }
+
+    // A save that keeps failing mustn't fill the folder with copies.
+    if glance(folder, name) == contents {
+      folder.sync()
+      return name
+    }
+
+    number += 1
+  }
 }

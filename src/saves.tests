@@ -22,9 +22,11 @@ fn after(typed: Str) -> Work {
   Work.new(state.id, state.game)
 }
 
+// Saves as a window that has just started.
 fn saves(typed: Str) {
   work = after(typed)
-  expect save([work], work.id) == Outcome { saved: Set.of([work.id]) }
+  outcome = save([work], work.id, load().fingerprints())
+  expect outcome == Outcome { saved: Set.of([work.id]), written: work.fingerprints() }
 }
 
 test "with no folder, nothing is saved" { expect load() == Loaded {} }
@@ -49,7 +51,7 @@ test "the folder is under ~/.local/share if XDG_DATA_HOME is unset or empty" {
 
 test "with nowhere to save, that fails" {
   Env.vars.clear()
-  expect load() == Loaded {} and save([after("r")], first).failure is not none
+  expect load() == Loaded {} and save([after("r")], first, Set()).failure is not none
 }
 
 test "a design that no longer has any work loses its file" {
@@ -84,7 +86,7 @@ test "the later work stays, with the lower best, or the earlier one on a tie" {
 test "a file that can't be saved doesn't stop the others" {
   saves(solving)
   file_details.chmod("data/needles/echo-1.json", 0o400)
-  outcome = save([after("r"), after("nr")], first)
+  outcome = save([after("r"), after("nr")], first, Set())
   expect outcome.saved.keys() == [after("nr").id] and outcome.failure?.reason == :denied
   expect load().works == [after(solving), after("nr")]
 }
@@ -92,7 +94,7 @@ test "a file that can't be saved doesn't stop the others" {
 test "windows that save at once keep all their designs, and the lowest best" {
   saves("nnnr")
   works = [after(dearer), after(solving), after("rx"), after("nr")]
-  outcomes = simulate(() => tasks.map(works, work => save([work], work.id)))
+  outcomes = simulate(() => tasks.map(works, work => save([work], work.id, Set())))
   Disk.restart(Sim.below(9))
 
   loaded = load()
@@ -122,10 +124,12 @@ test "a damaged file is set aside as it's loaded, and costs only what it held" {
 
 test "a file that's damaged during play is set aside, and never over an earlier one" {
   saves("b")
+  known = load().fingerprints()
   name = each("echo-1.json", "last.json")
   for damage in ["moth", "rust"] {
     io.save("data/needles/{name}", damage)
-    expect save([after("r")], first) == Outcome { saved: Set.of([first]), has_set_aside: true }
+    expect save([after("r")], first, known)
+      == Outcome { saved: Set.of([first]), written: after("r").fingerprints(), has_set_aside: true }
   }
 
   expect load() == Loaded { works: [after("r")], last: first }
@@ -135,7 +139,7 @@ test "a file that's damaged during play is set aside, and never over an earlier 
 test "a damaged file isn't removed with its design's work" {
   saves("r")
   io.save("data/needles/echo-1.json", "moth")
-  expect save([after("rx")], first).has_set_aside
+  expect save([after("rx")], first, Set()).has_set_aside
   expect io.read_text("data/needles/echo-1.json.damaged-1") == "moth"
 }
 
@@ -174,7 +178,7 @@ test "a damaged file that can't be set aside is left out, and isn't saved over" 
     unread: Set.of([first]),
   }
 
-  expect save([after("r")], first).saved.is_empty()
+  expect save([after("r")], first, Set()).saved.is_empty()
   expect io.read_text("data/needles/echo-1.json") == "moth"
 }
 
@@ -190,7 +194,7 @@ test "windows that meet the same damage neither destroy it nor set each other's 
   io.save("data/needles/echo-1.json", "moth")
   outcomes = simulate(() => tasks.map([after(solving), after("b")], work => {
     _ = load()
-    save([work], first)
+    save([work], first, Set())
   }))
 
   Disk.restart(Sim.below(9))
@@ -233,7 +237,7 @@ test "whatever keeps good work from being read, it stays as it is, and others ar
   other = after("nr")
   while_out_of_reach(each(Obstacle.all), () => {
     if each(false, true) { expect not load().has_set_aside }
-    outcome = save([after(each("b", "rx", dearer)), other], first)
+    outcome = save([after(each("b", "rx", dearer)), other], first, Set())
     expect outcome.saved.keys() == [other.id] and not outcome.has_set_aside
     expect outcome.failure is not none and outcome.unread.keys() == [first]
     expect load()
@@ -242,4 +246,66 @@ test "whatever keeps good work from being read, it stays as it is, and others ar
 
   expect load() == Loaded { works: [after(solving), other], last: first }
   expect io.list_names("data/needles") == ["echo-1.json", "echo-2.json", "last.json"]
+}
+
+fn copy_of(number: Int) -> Work? {
+  Work.decode(first, io.read("data/needles/echo-1.json.kept-{number}"))
+}
+
+test "work that a window never had is kept, and never over an earlier copy" {
+  for typed in ["r\nk", "b"] {
+    saves(typed)
+    expect save([after(each("g", "rx"))], first, Set()).copies.size == 1
+  }
+
+  expect [1, 2].map(number => copy_of(number)) == [after("r\nk"), after("b")]
+}
+
+test "the cursor, undoing and a best that stays don't make work another's" {
+  (mine, theirs) = each(("r", "rl"), ("r", "r\n"), ("r\nkh", "r\nkhu"), ("r\nkh", "r\nkh\t"))
+  saves(solving)
+  saves(theirs)
+  expect save([after("b")], first, Set.of(after(mine).fingerprints())).copies.is_empty()
+}
+
+test "the same needles on another design don't make work known" {
+  saves("r")
+  expect save([after("b")], first, Set.of(after("nr").fingerprints())).copies.size == 1
+}
+
+test "a save that keeps failing keeps one copy" {
+  saves("r")
+  file_details.chmod(first_file, 0o400)
+  for _ in 0..3 { expect save([after("b")], first, Set()).saved.is_empty() }
+  expect io.list_names("data/needles") == ["echo-1.json", "echo-1.json.kept-1", "last.json"]
+}
+
+test "whatever fails, another window's route is in its file or in a copy" {
+  saves("r\nkh")
+  mine = after(each("b", "rx"))
+  outcomes = simulate(() => [1, 2].map(_ => save([mine], first, Set())))
+  Disk.restart(Sim.below(9))
+  if not load().works.has(after("r\nkh")) {
+    expect copy_of(1) == after("r\nkh") and outcomes.any(outcome => outcome.copies.size > 0)
+  }
+}
+
+test "whatever fails, a window makes no copy of its own work" {
+  saves("r")
+  var known = load().fingerprints()
+  simulate(() => {
+    for typed in ["r\nk", "r\nkh"] {
+      outcome = save([after(typed)], first, known)
+      known.extend(outcome.written)
+      expect outcome.copies.is_empty()
+    }
+  })
+}
+
+test "if the power fails during a save, another window's route is in its file or in a copy" {
+  saves("r\nkh")
+  Disk.power_loss_after = each(0..16)
+  _ = save([after(each("b", "rx"))], first, Set())
+  Disk.restart(each(0..10))
+  expect load().works.has(after("r\nkh")) or copy_of(1) == after("r\nkh")
 }

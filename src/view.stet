@@ -69,6 +69,7 @@ fn warning_lines(trouble: Trouble) -> List<Text> {
   }
 
   if trouble.has_set_aside { warnings.push("Damaged saved work was set aside.") }
+  if trouble.has_replaced { warnings.push("Other work was replaced and kept.") }
 
   var lines = List<Text>()
   for text in warnings {

@@ -708,12 +708,14 @@ test "all trouble with saved work is shown on every page, even in a small termin
 test "warnings that don't fit on one line are all shown, whichever design they name" {
   id = DesignId { level: each(:echo, :neighbors), number: each(1, Int.max_value()) }
   var player = Player.new(id.level, id.number, size: each((79, 24), (60, 20)))
-  player.state.trouble = Trouble { is_unsaved: true, has_set_aside: true, unread: id }
+  has_replaced = each(false, true)
+  player.state.trouble = Trouble { is_unsaved: true, has_set_aside: true, has_replaced, unread: id }
 
   screen = player.types(each("", "m", "?", "o")).words().list().join(" ")
   expect screen.contains("Work not saved. Work on {id.level.name} {id.number} couldn't be read.")
   expect screen.contains("Damaged saved work was set aside.")
-  if id.number == 1 {
+  expect screen.contains("Other work was replaced and kept.") == has_replaced
+  if id.number == 1 and not has_replaced {
     expect screen.contains("design 1 ") or screen.contains("Enlarge it")
   }
 }

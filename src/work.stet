@@ -1,5 +1,6 @@
 // The player's work on one design, and the form in which it's saved.
 import json { Json }
+import sha256
 import ./app { DesignId }
 import ./bar { Bar, Column }
 import ./game { Game, Phase }
@@ -45,6 +46,7 @@ data SavedWork {
 data SavedTry { bar: Bar, route: List<Step> }
 
 SavedWork is Json { is_saved = true }
+SavedTry is Json
 
 fn SavedTry.of(made: Machine) -> SavedTry { SavedTry { bar: made.bar, route: made.route } }
 
@@ -62,6 +64,19 @@ pub fn Work.encode(self) -> Text {
     old_needles: @game.old_needles,
     best: @game.best_try.map(made => SavedTry.of(made)),
   })
+}
+
+// Stands for some needles and a route on a design. A window remembers many, however long they are.
+pub type Fingerprint { design: DesignId, digest: [u8; 32] }
+
+// Returns those of the needles with their kept route, and of the best try, where there are any.
+pub fn Work.fingerprints(self) -> List<Fingerprint> {
+  made = @game.tape.machine
+  kept = SavedTry { bar: made.bar, route: made.route + @game.tape.undone.reversed() }
+  var tries = List<SavedTry>()
+  if not kept.bar.needles.is_empty() or not kept.route.is_empty() { tries.push(kept) }
+  if @game.best_try is some(best) { tries.push(SavedTry.of(best)) }
+  tries.map(saved => Fingerprint { design: @id, digest: sha256.sha256(json.encode(saved)) })
 }
 
 // Returns none unless `contents` is work on this design that keeps the game's rules.
