@@ -726,3 +726,9 @@ test "on another design, only a failed save is still shown" {
 
   expect player.types("n").lines()[1] == " Work not saved."
 }
+
+test "Backspace works on a terminal that sends it as Ctrl-H" {
+  var player = Player.new()
+  expect not player.types("r\x08").contains("1:r")
+  expect player.types("r\rk\x08").contains("Cost   0 for") and player.route_shown() == ("", "↑")
+}
