@@ -732,3 +732,25 @@ test "Backspace works on a terminal that sends it as Ctrl-H" {
   expect not player.types("r\x08").contains("1:r")
   expect player.types("r\rk\x08").contains("Cost   0 for") and player.route_shown() == ("", "↑")
 }
+
+test "on any screen, a key does the same whichever way a terminal sends it" (
+  happenings: List<Happening>,
+) {
+  (usual, other) = each(
+    ("\x7f", "\x08"),       // Backspace
+    ("\x1b[A", "\x1bOA"),   // Up
+    ("\x1b[H", "\x1b[1~"),  // Home
+    ("\x1b[F", "\x1b[4~"),  // End
+  )
+
+  opening = each("rllb", "rllb\rlkhu", "m ", "r?", "ro")
+  states = [usual, other].map(sent => {
+    var player = Player.new()
+    player.types(opening)
+    for happening in happenings.first_items(6) { player.goes_through(happening) }
+    player.types(sent)
+    player.state
+  })
+
+  expect states[0] == states[1]
+}
