@@ -58,6 +58,7 @@ SPEC.md is a short brief, so these were decided here.
 - The first two levels never hide a stitch under another color.
 - The frame is the color of wood, or gray on a terminal with 16 colors, where it mustn't look like a thread.
 - Threads are labeled with letters from the start if the terminal has no color, or NO_COLOR is set.
+- Ctrl-H counts as Backspace.
 - Backspace also removes a needle or undoes a step, Delete also removes a needle or drops a step, `,` and `.` also slide the needles, and Tab also starts sewing. Home and End also undo and redo everything. Enter also plays the machine's route or my best, and Esc leaves it.
 - Moving the cursor changes a design's work, if it has any. A key that's refused or has no effect doesn't.
 - The design that I was last on needn't have any work. With several windows, it's that of the last one to save or quit. If it isn't known, a random one opens.

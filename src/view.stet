@@ -87,7 +87,12 @@ fn handle_events(edit state: App) {
   // On the help page, q only closes that page.
   if not state.is_help_open and ui.is_pressed(:char('q')) { ui.quit() }
   ui.on_event(event => {
-    :key(key, :plain) = event else return false
+    key = match event {
+      :key(pressed, :plain) => pressed
+      :key(:char('h'), :ctrl) => :backspace  // as some terminals send it
+      else => return false
+    }
+
     keys.press(edit state, key)
     true
   })
