@@ -7,7 +7,6 @@ SPEC.md is a short brief, so these were decided here.
 - **What do things cost?** The brief prices pauses and cuts, but gives no numbers. A stitch of the whole bar is 1, a pause 2 and a cut 4. Stitches have a price too, or one needle for each color would do as well as finding the spacing.
 - **Is the program's cost the lowest possible?** No. It's the cost of the hidden route, and a player may beat it.
 - **May a needle hang over the cloth's edge?** No, not even a paused one. The frame stops the whole bar.
-- **Does dropping a pause or a cut also drop the step that ends it?** No, `x` drops just one step. So the rest of the route may be out of turn, such as a resume with no pause, or a stitch while the threads are still cut. `r` and `R` stop at such a step, and it can be dropped too. A move that was made with the threads cut never becomes a stitch, nor a stitch such a move.
 - **Is a `last.json` that may not be read, or is a link, left alone like a design's file?** No, it's set aside as damaged. It holds no work, and leaving it would keep "not saved" on the screen for good.
 
 ## Rules that must always hold
@@ -41,6 +40,7 @@ SPEC.md is a short brief, so these were decided here.
 - Starting to sew settles whose pauses are whose, even if no step is then sewn. Putting a needle back after that doesn't bring back its dropped pauses.
 - A slide can carry an old needle's place off the cloth, and back again. While it's off, that needle counts as gone.
 - A new step discards the steps that could have been redone.
+- `x` drops just one step, even of a pause or a cut, and a step can't be put back or inserted. So the rest of the route may be out of turn, such as a resume with no pause, or a stitch while the threads are still cut. `r` and `R` stop at such a step, and it can be dropped too. A move that was made with the threads cut never becomes a stitch, nor a stitch such a move.
 - Steps to redo that are out of turn break no rule, so they're saved and loaded like any others. A sewn step that's out of turn, or a pause or resume of a needle that wasn't there, is damage.
 - A stitch costs 1 even if every needle is paused. A pause or a cut is paid for even if it's ended at once, unless it's undone.
 - A stitch outside the design can only be undone. One in the wrong color can also be sewn over.
@@ -54,7 +54,7 @@ SPEC.md is a short brief, so these were decided here.
 - While the terminal is too small, `q` quits and the game's other keys do nothing. On the help page, `q` only closes the page.
 - The machine's route, or my best, stops playing while the cloth is hidden, and goes on when it's back.
 - If the bill is too long to fit beside the scores, it shows only the total.
-- A key with Alt counts as Esc and then that key, and pasted text is ignored if the terminal marks it as pasted.
+- A key with Alt counts as Esc and then that key, except that Alt with `[`, or with a key such as Up or Delete, does nothing. Pasted text is ignored if the terminal marks it as pasted.
 - The first two levels never hide a stitch under another color.
 - The frame is the color of wood, or gray on a terminal with 16 colors, where it mustn't look like a thread.
 - Threads are labeled with letters from the start if the terminal has no color, or NO_COLOR is set.
