@@ -558,8 +558,15 @@ fn routes_in(work: Work?) -> List<(Bar, List<Step>)> {
   routes
 }
 
-// A window, a model of its game, and the routes that it has loaded or made.
-type Witness { window: HostProcess, state: App, known: List<(Bar, List<Step>)> }
+// A window, and a model of its game.
+type Witness {
+  window: HostProcess,
+  state: App,
+  // The routes that it has loaded or saved.
+  known: List<(Bar, List<Step>)>,
+  // Those that it made partway through a burst of keys, and so may have saved.
+  passed: List<(Bar, List<Step>)> = [],
+}
 
 fn Witness.new() -> Witness {
   window = start_window("echo 1")
@@ -618,7 +625,11 @@ fn Witness.takes_turn(edit self, burst: Burst) {
   after = files_of_first_design()
   expect before.all((name, work) => name == "echo-1.json" or after.get(name) == work)
 
-  typist.types(edit @state, burst.keys.replace("\r", "\n"))
+  for key in burst.keys.replace("\r", "\n").chars {
+    typist.types(edit @state, "{key}")
+    @passed.append(routes_in(Work.new(first_design, @state.game)))
+  }
+
   if @state.take_changes().is_empty() {
     expect after == before
     return
@@ -631,8 +642,23 @@ fn Witness.takes_turn(edit self, burst: Burst) {
   copies = after.filter((name, _) => name != "echo-1.json")
   if unknown.is_empty() {
     expect copies.all((name, _) => before.has(name))
-  } else {
-    expect unknown.all(route => copies.any((_, work) => routes_in(work).has(route)))
+  } else if not unknown.all(route => @passed.has(route)) {
+    expect unknown.all(
+      route => @passed.has(route) or copies.any((_, work) => routes_in(work).has(route))
+    )
     expect screen(@window).contains(replaced)
   }
+}
+
+test "a route that a window has saved itself needs no copy, even if another made it too"
+    with scenarios {
+  on_one_disk(() => {
+    plays("echo 1", set_and_sew)
+    windows = [1, 2].map(_ => start_window("echo 1"))
+    quits(windows[0], "kh")
+    types(windows[1], "kh")
+    wait(1s)
+    quits(windows[1], "ll")
+    expect saved_names() == ["echo-1.json", "last.json"]
+  })
 }
