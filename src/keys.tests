@@ -209,7 +209,7 @@ type Change =
   | slide(Direction)
   | look_away
 
-// A model of README.md's rules for whose pauses are whose. `old_places` has the place of each
+// A model of NOTES.md's rules for whose pauses are whose. `old_places` has the place of each
 // needle that was last sewn with, as slides have carried it.
 type Tinkerer { state: App, old_places: List<Int> }
 

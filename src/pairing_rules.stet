@@ -1,6 +1,6 @@
 part of pairing
 
-// README.md's rules for whose pauses are whose, said without the code. Only claims use these.
+// NOTES.md's rules for whose pauses are whose, said without the code. Only claims use these.
 
 pub spec fn places_on(setup: Bar) -> [Int] { setup.needles.map(needle => Int(needle.column)) }
 
