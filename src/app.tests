@@ -12,14 +12,14 @@ test changes {
   "", "rnnb"                   => [1, 3]
   "r", "l"                     => [1]
   "r", "xn"                    => [1]
-  "r\n", "\t"                  => [1]
-  solving, "mlmBlBvt?xnp][o\n" => []
-  "", "hjk<x\n"                => []  // There's no work here for the cursor to be part of.
+  "r\r", "\t"                  => [1]
+  solving, "mlmBlBvt?xnp][o\r" => []
+  "", "hjk<x\r"                => []  // There's no work here for the cursor to be part of.
   "rl", "x"                    => []
-  "r\nkkk", "kr2R"             => []
+  "r\rkkk", "kr2R"             => []
 }
 
-const some_keys = "hlkrgx>\n\tc12uUrRnpo"
+const some_keys = "hlkrgx>\r\tc12uUrRnpo"
 
 type Typed = Int where 0 <= it < 19
 
@@ -31,7 +31,7 @@ fn save_changes(edit state: App, edit files: Map<DesignId, Text>) {
 test "starting again leaves the work as looking at another design does" (
   bursts: List<List<Typed>>,
 ) {
-  var state = typist.after(each("", "rlg\n1l2k\t>", "{solving}uunr\nl\tx", "rlg\n1c1jckUx"))
+  var state = typist.after(each("", "rlg\r1l2k\t>", "{solving}uunr\rl\tx", "rlg\r1c1jckUx"))
   var files = Map<DesignId, Text>()
   for burst in bursts.first_items(6) {
     save_changes(edit state, edit files)

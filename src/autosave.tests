@@ -5,14 +5,14 @@ import extra/tui
 import server/scenarios {
   HostProcess, becomes_true, consistently, read_file, start_command, wait, write_file,
 }
-import /test/typist
+import /test/onlooker { has_all }
+import /test/typist {
+  first_design, set_needles, sew, solving, solving_dearly, solving_echo_2, solving_overlay_170,
+}
 import ./bar { Bar }
 import ./machine { Step }
 import ./main
-
-const set_needles = "kyhhhhhhhrllllllllllllllg\r"
-const sew = "kkljjhjhjjjhkkl"
-const set_and_sew = set_needles + sew
+import ./saves { first_file }
 
 fn on_one_disk(scene: fn()) {
   scenarios.run(main.main, autostart: false, settings: ["XDG_DATA_HOME=data"], scene: () => scene())
@@ -44,11 +44,9 @@ fn quits(window: HostProcess, keys: Str = "") {
 
 fn plays(arguments: Str, keys: Str) { quits(start_window(arguments), keys) }
 
-fn has_all(text: Str, parts: [Str]) -> Bool { parts.all(part => text.contains(part)) }
-
 test "a new start has the last design, with its sewn and undone steps" with scenarios {
   on_one_disk(() => {
-    plays("echo 1", "{set_and_sew}uuu")
+    plays("echo 1", "{solving}uuu")
     window = start_window("")
     expect has_all(types(window, ""), [
       "echo · design 1 ",
@@ -83,7 +81,7 @@ test "whose pauses are whose is saved" with scenarios {
 
 test "a drop is saved, even if it leaves a resume with no pause" with scenarios {
   on_one_disk(() => {
-    plays("echo 1", "{set_and_sew}2h2luuuu")
+    plays("echo 1", "{solving}2h2luuuu")
     plays("", "x")
 
     window = start_window("")
@@ -100,7 +98,7 @@ test "the best route is saved" with scenarios {
   on_one_disk(() => {
     earlier = start_window("echo 1")
     expect types(earlier, "B").contains("no best yet")
-    quits(earlier, "{set_and_sew}Uj")
+    quits(earlier, "{solving}Uj")
 
     window = start_window("")
     expect has_all(types(window, "B" + "l".repeat(15)), [best_route, "your best route"])
@@ -112,9 +110,9 @@ test "the best route is saved" with scenarios {
 test "the list has the work of earlier runs, and loses a design with none" with scenarios {
   on_one_disk(() => {
     plays("leap 1", "r")
-    plays("overlay 170", "kkhhhhhhhbllrllllllyllb\rhhjjllljlklllkkhhh")
-    plays("echo 2", "kkkhhrllllllllllb\rjkjjhjhhhhjhjj")
-    plays("echo 1", set_and_sew)
+    plays("overlay 170", solving_overlay_170)
+    plays("echo 2", solving_echo_2)
+    plays("echo 1", solving)
 
     window = start_window("echo 3")
     three = "> echo 1 best 15 machine 15 matched echo 2 best 14 machine 12 finished "
@@ -130,8 +128,8 @@ test "the list has the work of earlier runs, and loses a design with none" with 
 test "of three windows, the later work and the lower best stay" with scenarios {
   on_one_disk(() => {
     windows = [1, 2, 3].map(_ => start_window("echo 1"))
-    quits(windows[0], set_and_sew)
-    quits(windows[1], set_and_sew.replace("\r", "\rkj") + "nr")
+    quits(windows[0], solving)
+    quits(windows[1], solving_dearly + "nr")
     quits(windows[2], "mmnp")
 
     window = start_window("echo 1")
@@ -145,7 +143,7 @@ test "of three windows, the later work and the lower best stay" with scenarios {
 test "a change outlasts a kill or a power cut a second later" with scenarios {
   on_one_disk(() => {
     window = start_window("echo 2")
-    types(window, "p{set_and_sew}{each("", "?", "o", "m ")}")
+    types(window, "p{solving}{each("", "?", "o", "m ")}")
     if each(false, true) { window.resize(60, 20) }
     wait(900ms)
     if each(false, true) { window.signal(:kill) } else { scenarios.power_loss() }
@@ -156,7 +154,7 @@ test "a change outlasts a kill or a power cut a second later" with scenarios {
 test "work is saved at Ctrl-C, and when the terminal closes" with scenarios {
   on_one_disk(() => {
     window = start_window("echo 1")
-    expect types(window, set_and_sew).contains("Finished")
+    expect types(window, solving).contains("Finished")
 
     // The finish came in the pause between two saves.
     expect not (read_file("data/needles/echo-1.json") else "").contains("best")
@@ -174,7 +172,7 @@ test "work is saved at Ctrl-C, and when the terminal closes" with scenarios {
 
 test "damaged work is set aside once, and play and saving go on" with scenarios {
   on_one_disk(() => {
-    plays("echo 1", set_and_sew)
+    plays("echo 1", solving)
     for name in ["echo-1.json", "last.json"] { write_file("data/needles/{name}", "moth") }
 
     damaged = start_window(each("echo 1", ""))
@@ -207,7 +205,7 @@ test "if the folder's name is taken, play goes on, and q says why work is unsave
   on_one_disk(() => {
     write_file("data/needles", "mine")
     window = start_window("echo 1")
-    expect has_all(types(window, set_and_sew), ["Finished", "not saved"])
+    expect has_all(types(window, solving), ["Finished", "not saved"])
 
     (key, exit_code) = each(("q", 1), ("\x03", 130))
     window.type_text(key)
@@ -227,7 +225,7 @@ test "a later try saves all that failed, with no key or at q" with scenarios {
   on_one_disk(() => {
     write_file("data/needles", "mine")
     window = start_window("echo 1")
-    types(window, "{set_and_sew}nr")
+    types(window, "{solving}nr")
     expect consistently(2s, () => screen(window).contains("not saved"))
 
     scenarios.remove_file("data/needles")
@@ -259,7 +257,7 @@ test "a change that's made during a slow save is saved too" with scenarios {
 test "whatever fails while two windows save, the best stays, and q tells the truth" with scenarios {
   on_one_disk(() => {
     windows = [1, 2].map(_ => start_window("echo 1"))
-    plays("echo 1", set_and_sew)
+    plays("echo 1", solving)
     exit_codes = simulate(() => {
       windows[0].type_text("rxq")
       windows[1].type_text("bnrq")
@@ -277,7 +275,7 @@ test "whatever fails while two windows save, the best stays, and q tells the tru
 test "Ctrl-Z saves before it suspends" with scenarios {
   on_one_disk(() => {
     window = start_window("echo 1")
-    window.type_text("{set_and_sew}\x1a")
+    window.type_text("{solving}\x1a")
 
     // It leaves the full screen as it suspends.
     while not window.terminal_output().contains("\x1b[?1049l") { wait(10ms) }
@@ -327,7 +325,7 @@ test "whatever holds a change up, the screen says so from two seconds until it's
     window = start_window("echo 1")
     wait(1s)
     during(each(Holdup.all), () => {
-      window.type_text(set_and_sew)
+      window.type_text(solving)
       wait(at)
       makes(window, each(Move.all))
       wait(1900ms - at)
@@ -345,7 +343,7 @@ test "whatever holds a change up, the screen says so from two seconds until it's
 test "steady play isn't warned of while each change is saved in time" with scenarios {
   on_one_disk(() => {
     window = start_window("echo 1")
-    types(window, set_and_sew)
+    types(window, solving)
     scenarios.set_disk_fault(:slow(100ms))
     for at in 0..60 {
       expect not types(window, if at % 2 == 0 { "h" } else { "l" }).contains("not saved")
@@ -358,7 +356,7 @@ test "after a signal or a closed terminal, the last save has 30 seconds" with sc
     window = start_window("echo 1")
     wait(1s)
     during(each(Holdup.all), () => {
-      types(window, set_and_sew + each("", "q", "\x1a"))
+      types(window, solving + each("", "q", "\x1a"))
       window.signal(each(:hup, :term))
       wait(each(0s, 6s, 29s))
     })
@@ -373,7 +371,7 @@ test "30 seconds after a signal, the game gives up and says so" with scenarios {
     window = start_window("echo 1")
     wait(1s)
     during(each(Holdup.all), () => {
-      types(window, set_and_sew)
+      types(window, solving)
       window.signal(:term)
       expect window.wait_for_exit(29900ms) is none and window.wait_for_exit(200ms) == 143
       expect window.terminal_output().contains("needles: your work is not saved: ")
@@ -381,13 +379,11 @@ test "30 seconds after a signal, the game gives up and says so" with scenarios {
   })
 }
 
-const first_file: Path = "data/needles/echo-1.json"
-
 fn on_the_disk(change: fn() fails io.Error) { scenarios.main_host().run_function(() => change()) }
 
 test "work that may not be read is named and left alone, and comes back" with scenarios {
   on_one_disk(() => {
-    plays("echo 1", set_and_sew)
+    plays("echo 1", solving)
     saved = read_file("data/needles/echo-1.json")
     on_the_disk(() => file_details.chmod(first_file, 0o200))
 
@@ -408,7 +404,7 @@ test "work that may not be read is named and left alone, and comes back" with sc
 
 test "a link to good work is left alone" with scenarios {
   on_one_disk(() => {
-    plays("echo 1", set_and_sew)
+    plays("echo 1", solving)
     saved = read_file("data/needles/echo-1.json")
     on_the_disk(() => {
       io.rename(first_file, "data/elsewhere")
@@ -443,7 +439,7 @@ test "the first design that can't be read is named, and then any that's opened" 
 
 test "a file that can't be read during play is named until its work is saved" with scenarios {
   on_one_disk(() => {
-    plays("echo 1", set_and_sew)
+    plays("echo 1", solving)
     window = start_window("echo 1")
     on_the_disk(() => file_details.chmod(first_file, 0))
     types(window, "un")
@@ -476,7 +472,7 @@ test "an older window keeps the route that it replaces, and says so" with scenar
   on_one_disk(() => {
     plays("echo 1", "ky")
     windows = [1, 2].map(_ => start_window("echo 1"))
-    quits(windows[0], "hhhhhhhrllllllllllllllg\r{ten_stitches}")
+    quits(windows[0], set_needles.trim_prefix("ky") + ten_stitches)
     if each(false, true) {
       windows[1].type_text("l")
       expect becomes_true(2s, () => screen(windows[1]).contains(replaced))
@@ -518,7 +514,7 @@ fn saved_names() -> List<Text> {
 test "windows on different designs keep no copies, and warn of nothing" with scenarios {
   on_one_disk(() => {
     (first, second) = (start_window("echo 1"), start_window("echo 2"))
-    for (window, keys) in [(first, set_and_sew), (first, "Uj"), (second, "r")] {
+    for (window, keys) in [(first, solving), (first, "Uj"), (second, "r")] {
       types(window, keys)
       wait(2s)
     }
@@ -535,8 +531,6 @@ test "windows on different designs keep no copies, and warn of nothing" with sce
     expect saved_names() == ["echo-1.json", "last.json"]
   })
 }
-
-const first_design = DesignId { level: :echo, number: 1 }
 
 // The work in each file of the first design, whether it's the saved one or a copy.
 fn files_of_first_design() -> Map<Text, Work> {
@@ -586,8 +580,8 @@ table Burst | keys: Str {
   undo      | "u"
   unpick    | "U{"x".repeat(17)}\tx{"hhhhhhhx".repeat(2)}"
   rethread  | "\t"
-  finish    | set_and_sew
-  dear      | "{set_needles}kj{sew}"
+  finish    | solving
+  dear      | solving_dearly
   sew_again | "U{sew}"
 }
 
@@ -625,9 +619,9 @@ fn Witness.takes_turn(edit self, burst: Burst) {
   after = files_of_first_design()
   expect before.all((name, work) => name == "echo-1.json" or after.get(name) == work)
 
-  for key in burst.keys.replace("\r", "\n").chars {
+  for key in burst.keys.chars {
     typist.types(edit @state, "{key}")
-    @passed.append(routes_in(Work.new(first_design, @state.game)))
+    @passed.append(routes_in(typist.work_in(@state)))
   }
 
   if @state.take_changes().is_empty() {
@@ -635,7 +629,7 @@ fn Witness.takes_turn(edit self, burst: Burst) {
     return
   }
 
-  @known.append(routes_in(Work.new(first_design, @state.game)))
+  @known.append(routes_in(typist.work_in(@state)))
   staying = routes_in(after.get("echo-1.json"))
   unknown = routes_in(before.get("echo-1.json"))
     .filter(route => not @known.has(route) and not staying.has(route))
@@ -653,7 +647,7 @@ fn Witness.takes_turn(edit self, burst: Burst) {
 test "a route that a window has saved itself needs no copy, even if another made it too"
     with scenarios {
   on_one_disk(() => {
-    plays("echo 1", set_and_sew)
+    plays("echo 1", solving)
     windows = [1, 2].map(_ => start_window("echo 1"))
     quits(windows[0], "kh")
     types(windows[1], "kh")

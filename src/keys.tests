@@ -1,4 +1,5 @@
 // These tests follow the keys in README.md and NOTES.md, and look at what the player ends up with.
+import /test/typist { after, solving }
 import ./app { DesignId }
 import ./machine { Step }
 
@@ -6,19 +7,6 @@ const left = Step.stitch(:left)
 const right = Step.stitch(:right)
 const up = Step.stitch(:up)
 const down = Step.stitch(:down)
-
-table key_for(char: Char) -> Key {
-  '\n' => :enter
-  '\t' => :tab
-  else => :char(char)
-}
-
-// Returns the first design after these characters are typed, and then `last`.
-fn after(typed: Str, last: [Key] = []) -> App {
-  var state = App.new(DesignId { level: :echo, number: 1 })
-  for key in typed.char_list().map(char => key_for(char)) + last { press(edit state, key) }
-  state
-}
 
 fn App.needles(self) -> Text {
   @game.tape.machine.bar.needles.map(needle => "{needle.column} {needle.thread.name}").join(", ")
@@ -44,37 +32,37 @@ test "< slides the needles to the left, and > to the right" {
   expect after("rllb<<").game.cursor == 11
 }
 
-test "each direction has its stitch" { expect after("r\nhjkl").route() == [left, down, up, right] }
+test "each direction has its stitch" { expect after("r\rhjkl").route() == [left, down, up, right] }
 
 test "each digit pauses its needle, and resumes it" {
   index = each(0..6)
-  expect after("rlrlrlrlrlr\n{index + 1}{index + 1}").route() == [:pause(index), :resume(index)]
+  expect after("rlrlrlrlrlr\r{index + 1}{index + 1}").route() == [:pause(index), :resume(index)]
 }
 
 test "u and r wind one step, and U and R wind all of them" {
-  expect after("r\nlkhu").route() == [right, up]
-  expect after("r\nlkhU").route().is_empty()
-  expect after("r\nlkhUr").route() == [right]
-  expect after("r\nlkhUR").route() == [right, up, left]
-  expect after("r\nlkhuuR").route() == [right, up, left]
+  expect after("r\rlkhu").route() == [right, up]
+  expect after("r\rlkhU").route().is_empty()
+  expect after("r\rlkhUr").route() == [right]
+  expect after("r\rlkhUR").route() == [right, up, left]
+  expect after("r\rlkhuuR").route() == [right, up, left]
 }
 
 test "x drops the next step to redo, and u doesn't bring it back" {
-  expect after("r\nlkhUrxR").route() == [right, left]
-  expect after("r\nlkhUrxuR").route() == [right, left]
-  expect after("r\nlkhUxxxxR").route().is_empty()
+  expect after("r\rlkhUrxR").route() == [right, left]
+  expect after("r\rlkhUrxuR").route() == [right, left]
+  expect after("r\rlkhUxxxxR").route().is_empty()
 }
 
 test "Tab goes back to the needles, and R sews the whole kept route with them" {
-  threading = after("r\nlkhu\t")
+  threading = after("r\rlkhu\t")
   expect threading.game.phase == :threading and threading.route().is_empty()
 
-  state = after("r\nlkhu\tb<\nR")
+  state = after("r\rlkhu\tb<\rR")
   expect state.needles() == "8 blue" and state.route() == [right, up, left]
 }
 
-const sewing = "rllb\nlkhhuu"
-const watching = "rllb\nlmll"
+const sewing = "rllb\rlkhhuu"
+const watching = "rllb\rlmll"
 
 test "a key's other name does the same" {
   (typed, other, usual): (Str, Key, Str) = each(
@@ -85,13 +73,13 @@ test "a key's other name does the same" {
     ("rllb", Key.char(','), "<"),
     ("rllb", Key.char('.'), ">"),
     ("rllb", each(Key.backspace, :delete), "x"),
-    ("rllb", Key.tab, "\n"),
+    ("rllb", Key.tab, "\r"),
     (sewing, Key.char(' '), "c"),
     (sewing, Key.backspace, "u"),
     (sewing, Key.delete, "x"),
     (sewing, Key.home, "U"),
     (sewing, Key.end, "R"),
-    (watching, Key.char(' '), "\n"),
+    (watching, Key.char(' '), "\r"),
     (watching, Key.escape, "m"),
   )
 
@@ -129,12 +117,9 @@ test "stepping through the machine's route stops it playing" {
   expect after(each("m  ", "m l", "m h")).demo?.is_playing == false
 }
 
-// The keys that finish the first design, as in README.md.
-const solving = "kyhhhhhhhrllllllllllllllg\nkkljjhjhjjjhkkl"
-
 test "a kept route is still there after a look at another design, even with an empty bar" {
   away = each("np", "][")
-  state = after("r\nlk\tx{away}b\nR")
+  state = after("r\rlk\tx{away}b\rR")
   expect state.needles() == "9 blue" and state.route() == [right, up]
 }
 
@@ -176,7 +161,7 @@ test "the selection moves by one or by a screenful, and stops at the ends" {
 }
 
 test "Enter opens the selected design, and o or Esc goes back to what was shown" {
-  expect after("rnbmok\n") == after("rnbp") and after("rnbmo\n") == after("rnb")
+  expect after("rnbmok\r") == after("rnbp") and after("rnbmo\r") == after("rnb")
 
   typed = each("rllb", sewing, watching)
   expect after(typed + "oj", [each(Key.char('o'), :escape)]) == after(typed)
@@ -213,9 +198,7 @@ type Change =
 // needle that was last sewn with, as slides have carried it.
 type Tinkerer { state: App, old_places: List<Int> }
 
-fn Tinkerer.types(edit self, typed: Str) {
-  for char in typed.chars { press(edit @state, key_for(char)) }
-}
+fn Tinkerer.types(edit self, typed: Str) { typist.types(edit @state, typed) }
 
 fn Tinkerer.types_at(edit self, column: Int, typed: Str) {
   @types("h".repeat(18) + "l".repeat(column) + typed)
@@ -234,7 +217,7 @@ fn Tinkerer.makes(edit self, change: Change) {
     :remove(index) => if places.get(index) is some(column) { @types_at(column, "x") }
     :remove_all => {
       for column in places { @types_at(column, "x") }
-      @types("\n")  // An empty bar can't start sewing, so this settles nothing.
+      @types("\r")  // An empty bar can't start sewing, so this settles nothing.
     }
     :slide(direction) => {
       @types(match direction {
@@ -282,7 +265,7 @@ fn Tinkerer.tries_other_needles(edit self, changes: [Change]) {
     }
   }
 
-  @types("\n")
+  @types("\r")
   expect @kept_route() == expected
   expect (@state.notice is not none) == (expected.size < route.size)
 }
@@ -297,7 +280,7 @@ fn Tinkerer.sews_with_pauses(edit self) {
 test "each pause follows its needle or that needle's partner, whatever is done to the bar" (
   rounds: List<List<Change>>,
 ) {
-  var player = Tinkerer { state: after("rlglllllllb\n"), old_places: [] }
+  var player = Tinkerer { state: after("rlglllllllb\r"), old_places: [] }
   for changes in rounds.first_items(4) {
     player.sews_with_pauses()
     player.tries_other_needles(changes.first_items(8))
@@ -312,6 +295,6 @@ test "an old place is carried off the cloth and back, but not by an empty bar or
     [:slide(:right), :remove(0), :remove(1), :put(:beside, :red)],
   )
 
-  var player = Tinkerer { state: after("hhhhhhhhhrlllllllllglllllllllb\n123"), old_places: [] }
+  var player = Tinkerer { state: after("hhhhhhhhhrlllllllllglllllllllb\r123"), old_places: [] }
   player.tries_other_needles(changes)
 }

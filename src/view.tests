@@ -1,5 +1,6 @@
 // A Session runs the view with no terminal.
-import /test/onlooker { Marker, Sight }
+import /test/onlooker { Marker, Sight, has_all }
+import /test/typist { set_needles, sew, solving, solving_echo_2, solving_overlay_170 }
 import ./app { DesignId }
 import ./bar { Bar }
 import ./cloth { Hole }
@@ -91,9 +92,6 @@ fn solving_keys(solution: Machine) -> Text {
   typed
 }
 
-// The keys that finish the first design, by another route than the machine's.
-const solving = "kyhhhhhhhrllllllllllllllg\rkkljjhjhjjjhkkl"
-
 fn Player.solves(edit self) -> ignorable Text { @types(solving_keys(@state.game.puzzle.solution)) }
 
 test "a design of each level can be finished from the keyboard" {
@@ -130,8 +128,8 @@ test "a cheaper route is said to beat the machine" {
 
 test "the scores are the player's best and the machine's, whichever is lower" {
   var player = Player.new()
-  player.types("kyhhhhhhhrllllllllllllllg\r")
-  expect player.types("cckkljjhjhjjjhkkl").contains("your best 19 · machine 15")
+  player.types(set_needles)
+  expect player.types("cc{sew}").contains("your best 19 · machine 15")
 
   // Two needles can sew in one stitch what this machine took two for.
   var setup = Bar.new(3)
@@ -471,10 +469,10 @@ test "the machine's route waits while the help covers it" {
 // Returns a player who has finished the first design, after these pauses, cuts and extra stitches.
 fn spendthrift(pauses: Int, cuts: Int, stitches: Int) -> Player {
   var player = Player.new()
-  player.types("kyhhhhhhhrllllllllllllllg\r")
+  player.types(set_needles)
   for _ in 0..2 * pauses { player.state.act(:toggle_pause(0)) }
   for _ in 0..2 * cuts { player.state.act(:toggle_cut) }
-  player.types("kkljjhjhjjjhkkl")
+  player.types(sew)
   for at in 0..stitches {
     player.state.act(:move_bar(if at % 2 == 0 { :left } else { :right }))
   }
@@ -546,13 +544,13 @@ test "the pauses of a needle that's gone for good are dropped, and the screen sa
 
 test "R and End count a finish that they sew past" {
   var player = Player.new()
-  expect not player.types("kyhhhhhhhrllllllllllllllb\rkkljjhjhjjjhkklh\tg\r").contains("your best")
+  miscolored = set_needles.replace("g", "b")
+  expect not player.types("{miscolored}{sew}h\tg\r").contains("your best")
 
   screen = player.types(each("R", "\x1b[F"))
   expect screen.contains("Cost   16 for") and screen.contains("your best 15 · machine 15")
 }
 
-const three_needles = "kyhhhhhhhrllllllllllllllg\r"
 const delete_key = "\x1b[3~"
 
 // Returns the sewn steps on the Route line, and the faint ones after them.
@@ -565,11 +563,9 @@ fn Player.route_shown(edit self) -> (Text, Text) {
   )
 }
 
-fn has_all(screen: Str, parts: [Str]) -> Bool { parts.all(part => screen.contains(part)) }
-
 test "x drops wasted stitches, and R sews the rest for a lower best" {
   var player = Player.new()
-  expect has_all(player.types("{three_needles}kkljjkjhjhjjjhkkl"), ["Finished", "Cost   17 for"])
+  expect has_all(player.types("{set_needles}kkljjkjhjhjjjhkkl"), ["Finished", "Cost   17 for"])
   expect has_all(player.types("Urrrrrxx"), ["Cost   5 for", "30 to sew", "your best 17"])
   expect player.route_shown() == ("↑↑→↓↓", "←↓←↓↓↓←↑↑→")
   expect has_all(player.types("R"), ["Finished", "Cost   15 for", "your best 15"])
@@ -577,14 +573,14 @@ test "x drops wasted stitches, and R sews the rest for a lower best" {
 
 test "Delete drops the first steps of a route" {
   var player = Player.new(:echo, 2)
-  expect has_all(player.types("kkkhhrllllllllllb\rjkjjhjhhhhjhjj"), ["Finished", "Cost   14 for"])
+  expect has_all(player.types(solving_echo_2), ["Finished", "Cost   14 for"])
   expect has_all(player.types("U{delete_key}{delete_key}R"), ["Finished", "Cost   12 for"])
   expect player.route_shown() == ("↓↓←↓←←←←↓←↓↓", "")
 }
 
 test "x drops a mistaken pause" {
   var player = Player.new()
-  expect has_all(player.types("{three_needles}kkl2jjhjhjjjhkkl"), ["Cost   17 for", "12 to sew"])
+  expect has_all(player.types("{set_needles}kkl2jjhjhjjjhkkl"), ["Cost   17 for", "12 to sew"])
   expect has_all(player.types("UrrrxR"), ["Finished", "Cost   15 for 15 stitches, 0 pauses"])
 }
 
@@ -643,9 +639,9 @@ test "the list is in order of level and number, with each design's standing" {
   var player = Player.new(:leap)
   player.types("r")
   for (id, typed) in [
-    (DesignId { level: :overlay, number: 170 }, "kkhhhhhhhbllrllllllyllb\rhhjjllljlklllkkhhh"),
+    (DesignId { level: :overlay, number: 170 }, solving_overlay_170),
     (DesignId { level: :echo, number: 10 }, "g"),
-    (DesignId { level: :echo, number: 2 }, "kkkhhrllllllllllb\rjkjjhjhhhhjhjj"),
+    (DesignId { level: :echo, number: 2 }, solving_echo_2),
     (DesignId { level: :echo, number: 4 }, "r\r\tx"),
     (DesignId { level: :echo, number: 1 }, solving),
   ] {

@@ -132,3 +132,5 @@ pub fn Sight.design(self) -> Cloth {
 
   design
 }
+
+pub fn has_all(screen: Str, parts: [Str]) -> Bool { parts.all(part => screen.contains(part)) }

@@ -17,6 +17,7 @@ import /src/puzzle { Puzzle }
 import /src/tape { Tape }
 import /src/work { Work }
 import ./onlooker
+import ./typist { set_needles, sew }
 
 // Plays the program's output on `screen`, which is a terminal emulator, until that shows `text`.
 fn wait_for(terminal: net.Conn, edit screen: tui.Pane, text: Str) {
@@ -54,9 +55,9 @@ fn run<E>(level: Level, term: Setting, data_home: Str, play: fn(net.Conn, edit t
 
 fn play_the_example(terminal: net.Conn, edit screen: tui.Pane) {
   wait_for(terminal, edit screen, "level 1: echo · design 1")
-  terminal.add("kyhhhhhhhrllllllllllllllg\r".bytes)
+  terminal.add(set_needles.bytes)
   wait_for(terminal, edit screen, "45 to sew")
-  terminal.add("kkljjhjhjjjhkkl".bytes)
+  terminal.add(sew.bytes)
   wait_for(terminal, edit screen, "you matched the machine")
 
   // The keys go in batches, since the program can't read more while its output isn't being read.

@@ -5,9 +5,7 @@ import io
 import settings
 import tasks
 import extra/tui
-
-const set_needles = "kyhhhhhhhrllllllllllllllg\r"
-const sew = "kkljjhjhjjjhkkl"
+import ./typist { set_needles, sew, solving_echo_2 }
 
 // The command for a game, with `fault` injected into its system calls if there is one.
 fn game(design: Str, fault: Str?) -> Text {
@@ -96,7 +94,7 @@ fn check_suspending_on_a_slow_disk() {
   shell.suspends(sew)
 
   shell.starts("echo 2")
-  shell.types("kkkhhrllllllllllb\rjkjjhjhhhhjhjj")
+  shell.types(solving_echo_2)
   shell.wait(4s)
   shell.quits()
   shell.finds("echo 1", "your best 15")
