@@ -5,10 +5,7 @@
 // 1,000 designs saved.
 import exec
 import io
-import net
 import settings
-import tasks
-import extra/tui
 import /src/app { DesignId }
 import /src/game { Game }
 import /src/level { Level }
@@ -17,82 +14,81 @@ import /src/puzzle { Puzzle }
 import /src/tape { Tape }
 import /src/work { Work }
 import ./onlooker
+import ./pty { Pty }
 import ./typist { set_needles, sew }
-
-// Plays the program's output on `screen`, which is a terminal emulator, until that shows `text`.
-fn wait_for(terminal: net.Conn, edit screen: tui.Pane, text: Str) {
-  while not screen.frame(0).text().contains(text) {
-    output = tasks.limit_waits(10s, () => terminal.next()) catch _ { none }
-    _ = screen.push(output else panic("it didn't show {text}, but {screen.frame(0).text()}"))
-  }
-}
 
 // Starts a level's first design on the kind of terminal that `term` names, and quits after `play`.
 // Its work is saved under `data_home`.
-fn run<E>(level: Level, term: Setting, data_home: Str, play: fn(net.Conn, edit tui.Pane) fails E) {
+fn run<E>(level: Level, term: Setting, data_home: Str, play: fn(edit Pty) fails E) {
   program = settings.program("PROGRAM") else panic("PROGRAM isn't set")
-  options = exec.Start {
-    input: :terminal,
-    output: :terminal,
-    rows: 24,
-    columns: 80,
-    input_permit: exec.any_input(),
-    inherits: false,
-    settings: [exec.EnvVar { name: "TERM", value: term }, exec.any_env("XDG_DATA_HOME", data_home)],
-  }
-
-  :started(child) =
-    exec.start("{program} {exec.any_argument(level.name)} 1", options) else panic("it didn't start")
-  terminal = Exec.stream(child, :input) else panic("it has no terminal")
-  var screen = tui.Pane.new(80, 24, 0)
-  play(terminal, edit screen)
-  terminal.add("q".bytes)
-
-  // Read to the end, since it can't end while the terminal's buffer is full.
-  while tasks.limit_waits(10s, () => terminal.next()) is not none {}
-  if not exec.wait_for_end(child) is :exited(0) { panic("it didn't end cleanly") }
+  var window =
+    Pty.start("{program} {exec.any_argument(level.name)} 1", term, data_home, patience: 10s)
+  play(edit window)
+  window.types("q")
+  window.wait(10s)
+  if not exec.wait_for_end(window.child) is :exited(0) { panic("it didn't end cleanly") }
 }
 
-fn play_the_example(terminal: net.Conn, edit screen: tui.Pane) {
-  wait_for(terminal, edit screen, "level 1: echo · design 1")
-  terminal.add(set_needles.bytes)
-  wait_for(terminal, edit screen, "45 to sew")
-  terminal.add(sew.bytes)
-  wait_for(terminal, edit screen, "you matched the machine")
+fn play_the_example(edit window: Pty) {
+  window.wait_for("level 1: echo · design 1")
+  window.types(set_needles)
+  window.wait_for("45 to sew")
+  window.types(sew)
+  window.wait_for("you matched the machine")
+}
 
+fn sew_a_long_route(edit window: Pty) {
   // The keys go in batches, since the program can't read more while its output isn't being read.
   for batch in 1..=20 {
-    terminal.add("hl".repeat(50).bytes)
-    wait_for(terminal, edit screen, "for {(15 + batch * 100).with_commas()} stitches")
+    window.types("hl".repeat(50))
+    window.wait_for("for {(15 + batch * 100).with_commas()} stitches")
   }
 
-  terminal.add("uURcc".bytes)
-  wait_for(terminal, edit screen, "for 2004 more than the machine")
+  window.types("uURcc")
+  window.wait_for("for 2004 more than the machine")
+}
 
-  // A spare needle comes and goes under the long route, and only its own pause goes with it.
-  terminal.add("11\thb\r".bytes)
-  wait_for(terminal, edit screen, "press R to sew your last one")
-  terminal.add("R33\tx\r".bytes)
-  wait_for(terminal, edit screen, "its pauses were dropped")
-  terminal.add("R".bytes)
-  wait_for(terminal, edit screen, "for 2006 more than the machine")
+// A spare needle comes and goes under the long route, and only its own pause goes with it.
+fn change_needles_under_it(edit window: Pty) {
+  window.types("11\thb\r")
+  window.wait_for("press R to sew your last one")
+  window.types("R33\tx\r")
+  window.wait_for("its pauses were dropped")
+  window.types("R")
+  window.wait_for("for 2006 more than the machine")
+}
 
-  // The pause and the resume at its end are dropped, and then two stitches far from its end.
-  terminal.add("uux\x1b[3~".bytes)
-  wait_for(terminal, edit screen, "for 2004 more than the machine")
-  terminal.add("U{"r".repeat(15)}xxR".bytes)
-  wait_for(terminal, edit screen, "for 2002 more than the machine")
+// The pause and the resume at its end are dropped, and then two stitches far from its end.
+fn drop_steps_from_it(edit window: Pty) {
+  window.types("uux\x1b[3~")
+  window.wait_for("for 2004 more than the machine")
+  window.types("U{"r".repeat(15)}xxR")
+  window.wait_for("for 2002 more than the machine")
+}
+
+fn check_a_long_route() {
+  run(:echo, "xterm-256color", "example", (edit window) => {
+    play_the_example(edit window)
+    sew_a_long_route(edit window)
+    change_needles_under_it(edit window)
+    drop_steps_from_it(edit window)
+  })
+
+  run(:echo, "xterm-256color", "example", (edit window) => {
+    window.wait_for("for 2002 more than the machine")
+    window.wait_for("your best 15")
+  })
 }
 
 // Reads the design back, and then the frame, and a stitch and a needle in each color.
-fn check_colors(terminal: net.Conn, edit screen: tui.Pane, level: Level) {
+fn read_colors(edit window: Pty, level: Level) {
   puzzle = Puzzle.new(level, 1)
-  wait_for(terminal, edit screen, "q quit")
-  if onlooker.look_at(screen.frame(0)).thin != puzzle.design() { panic("the design is misprinted") }
+  window.wait_for("q quit")
+  if onlooker.look_at(window.frame()).thin != puzzle.design() { panic("the design is misprinted") }
 
-  terminal.add("rllyllgllb\rl".bytes)
-  wait_for(terminal, edit screen, "for 1 stitch,")
-  sight = onlooker.look_at(screen.frame(0))
+  window.types("rllyllgllb\rl")
+  window.wait_for("for 1 stitch,")
+  sight = onlooker.look_at(window.frame())
   if sight.thick.values() != [:red, :yellow, :green, :blue] { panic("a stitch is miscolored") }
   if sight.frame_colors.any(color => onlooker.hue(color) is not none) {
     panic("the frame has a thread's color")
@@ -100,6 +96,16 @@ fn check_colors(terminal: net.Conn, edit screen: tui.Pane, level: Level) {
 
   if sight.needles.filter_map(needle => needle.thread) != sight.thick.values() {
     panic("a needle is miscolored")
+  }
+}
+
+fn check_colors() {
+  terms: List<Setting> = ["xterm-256color", "xterm"]
+  for term in terms {
+    // Between them, these two designs have all four threads.
+    for level in [Level.echo, :leap] {
+      run(level, term, "colors-{term}", (edit window) => read_colors(edit window, level))
+    }
   }
 }
 
@@ -123,17 +129,17 @@ fn save_designs(folder: Path, count: Int) {
 fn check_many_designs() {
   save_designs("many/needles", 1000)
   began = Clock.monotonic()
-  run(:echo, "xterm-256color", "many", (terminal, edit screen) => {
-    wait_for(terminal, edit screen, "your best 15")
+  run(:echo, "xterm-256color", "many", (edit window) => {
+    window.wait_for("your best 15")
     started = Clock.monotonic()
     if started - began > 1s { panic("it took {started - began} to start") }
 
-    terminal.add("o".bytes)
-    wait_for(terminal, edit screen, "0 started · 0 finished · 1000 matched · 0 beaten")
-    terminal.add("\r".bytes)
+    window.types("o")
+    window.wait_for("0 started · 0 finished · 1000 matched · 0 beaten")
+    window.types("\r")
     for number in 2..=51 {
-      terminal.add("un".bytes)
-      wait_for(terminal, edit screen, "echo · design {number}")
+      window.types("un")
+      window.wait_for("echo · design {number}")
     }
 
     if Clock.monotonic() - started > 2s { panic("100 keys took {Clock.monotonic() - started}") }
@@ -141,30 +147,7 @@ fn check_many_designs() {
 }
 
 fn main() {
-  run(
-    :echo,
-    "xterm-256color",
-    "example",
-    (terminal, edit screen) => play_the_example(terminal, edit screen),
-  )
-
-  run(:echo, "xterm-256color", "example", (terminal, edit screen) => {
-    wait_for(terminal, edit screen, "for 2002 more than the machine")
-    wait_for(terminal, edit screen, "your best 15")
-  })
-
-  // Between them, these two designs have all four threads.
-  terms: List<Setting> = ["xterm-256color", "xterm"]
-  for term in terms {
-    for level in [Level.echo, :leap] {
-      run(
-        level,
-        term,
-        "colors-{term}",
-        (terminal, edit screen) => check_colors(terminal, edit screen, level),
-      )
-    }
-  }
-
+  check_a_long_route()
+  check_colors()
   check_many_designs()
 }
