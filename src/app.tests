@@ -1,3 +1,4 @@
+import /test/player { Player }
 import /test/typist { solving }
 
 // Returns the numbers of the designs that are to be saved after `typed`, and not for `earlier`.
@@ -45,4 +46,21 @@ test "starting again leaves the work as looking at another design does" (
   state.change_level(-1)
   expect again.game == state.game and again.shelf == state.shelf
   expect again.take_changes().is_empty()
+}
+
+test "work on a design is still there after a look at others" {
+  var player = Player.new()
+  before = player.types("r\rll")
+  expect player.types("n").contains("level 1: echo · design 2")
+  expect player.types("]").contains("level 2: neighbors · design 2")
+  expect player.state.game.puzzle == Player.new(:neighbors, 2).state.game.puzzle
+  expect player.types("b\rk[p") == before
+  expect player.types("]n").contains("Route  ↑")
+}
+
+test "the levels and the design numbers have ends" {
+  var first = Player.new(), last = Player.new(:sampler, Int.max_value())
+  expect first.types("p").contains("no more designs")
+    and first.types("[").contains("no more levels")
+  expect last.types("n").contains("no more designs") and last.types("]").contains("no more levels")
 }
