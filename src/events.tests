@@ -1,5 +1,7 @@
 import extra/term_ui as ui
+import server/scenarios
 import /test/player { Player }
+import /test/windows
 
 const all_keys = "hjklrygbx<>\r\tc126uURmBon[]vt? "
 
@@ -54,6 +56,21 @@ test "Backspace works on a terminal that sends it as Ctrl-H" {
   var player = Player.new()
   expect not player.types("r\x08").contains("1:r")
   expect player.types("r\rk\x08").contains("Cost   0 for") and player.route_shown() == ("", "↑")
+}
+
+test "Alt-j sews, but Alt-Up, a paste and the cloth's keys in the list do nothing" with scenarios {
+  windows.on_one_disk(() => {
+    window = windows.start_window("echo 1")
+    sewn = windows.types(window, "r\r\x1bj")
+    expect sewn.contains("Route ↓ Cost 1 ")
+    expect windows.types(window, "\x1b[1;3A\x1b[200~hhq\x1b[201~") == sewn
+    expect window.exit_code() is none
+
+    list = windows.types(window, "o")
+    expect list.contains("1 started")
+    for key in "mBnp][vt?".chars { expect windows.types(window, "{key}") == list }
+    windows.quits(window)
+  })
 }
 
 test "on any screen, a key does the same whichever way a terminal sends it" (
@@ -138,4 +155,18 @@ test "q quits exactly when the screen says that it does" (happenings: List<Happe
   expect not player.session.has_quit()
   player.types("q")
   expect player.session.has_quit() == (screen.contains("q quit") or screen.contains("q to quit"))
+}
+
+test "q and Ctrl-Z work on a terminal of any size" with scenarios {
+  windows.on_one_disk(() => {
+    window = windows.start_window("echo 1")
+    (columns, rows) = each((0, 0), (0, 24), (1, 1), (60, 20), (80, 24))
+    window.resize(columns, rows)
+    windows.types(window, "")
+
+    // It leaves the full screen as it suspends.
+    windows.types(window, "\x1a")
+    expect window.terminal_output().contains("\x1b[?1049l") and window.exit_code() is none
+    windows.quits(window)
+  })
 }

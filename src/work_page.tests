@@ -1,4 +1,4 @@
-import /test/onlooker
+import /test/onlooker { has_all }
 import /test/player { Player }
 import /test/typist { set_needles, sew, solving }
 import ./level { Level }
@@ -74,6 +74,26 @@ test "the route and its bill are shown" {
 test "a pause or a cut is on the bill before it's ended" {
   var player = Player.new()
   expect player.types("rllb\r12c").contains("Cost   8 for 0 stitches, 2 pauses, 1 cut")
+}
+
+test "steps that sew nothing are paid for, unless they're undone" {
+  var player = Player.new()
+  screen = player.types("r\r1l1cc")
+  expect has_all(screen, ["Route  -1→+1()\n", "Cost   7 for 1 stitch, 1 pause, 1 cut", "45 to sew"])
+  expect onlooker.look_at(player.screen()).thick.is_empty()
+  expect player.types("uu").contains("Cost   3 for")
+}
+
+test "a finished cloth can be undone and sewn on, and the best stays" {
+  var player = Player.new()
+  (home, end) = ("\x1b[H", "\x1b[F")
+  player.types(set_needles.replace("\r", ",.\t") + sew)
+  expect has_all(player.types(home), ["Cost   0 for", "your best 15 "])
+  expect has_all(player.types("{end}  "), [
+    "Finished, for 4 more than the machine",
+    "Cost   19 for",
+    "your best 15 ",
+  ])
 }
 
 test "the steps that can be redone follow the route, faintly" {

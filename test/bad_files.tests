@@ -59,14 +59,18 @@ test "work that may not be read is named and left alone, and comes back" with sc
   })
 }
 
+fn move_and_link(file: Path) {
+  on_the_disk(() => {
+    io.rename(file, "data/elsewhere")
+    file_details.make_symlink("../elsewhere", file)
+  })
+}
+
 test "a link to good work is left alone" with scenarios {
   on_one_disk(() => {
     plays("echo 1", solving)
     saved = read_file("data/needles/echo-1.json")
-    on_the_disk(() => {
-      io.rename(first_file, "data/elsewhere")
-      file_details.make_symlink("../elsewhere", first_file)
-    })
+    move_and_link(first_file)
 
     window = start_window("echo 1")
     expect types(window, "").contains("Work on echo 1 couldn't be read.")
@@ -76,6 +80,56 @@ test "a link to good work is left alone" with scenarios {
     on_the_disk(() => {
       expect file_details.link_target(first_file) == "../elsewhere".bytes
     })
+  })
+}
+
+test "changes wait for a link to be mended, and the route that they replace is kept"
+    with scenarios {
+  on_one_disk(() => {
+    plays("echo 1", "{solving}Uj")
+    move_and_link(first_file)
+
+    window = start_window("echo 1")
+    warnings = "Work not saved. Work on echo 1 couldn't be read."
+    window.type_text("r")
+    expect becomes_true(1s, () => screen(window).contains(warnings))
+    window.resize(60, 20)
+    expect has_all(types(window, ""), ["Enlarge it", warnings])
+
+    window.resize(80, 24)
+    on_the_disk(() => io.rename("data/elsewhere", first_file))
+    expect becomes_true(2s, () => screen(window).contains("\n Other work was replaced and kept.\n"))
+    quits(window)
+    expect has_all(types(start_window(""), ""), [" ══1:r══ ", "your best 15 "])
+  })
+}
+
+test "a last.json that's a link is set aside" with scenarios {
+  on_one_disk(() => {
+    plays("leap 1", "r")
+    move_and_link("data/needles/last.json")
+
+    window = start_window("")
+    expect has_all(types(window, ""), ["echo · design", "Damaged saved work was set aside."])
+    expect types(window, "o").contains("leap 1 machine 24 started")
+    quits(window)
+    expect not window.terminal_output().contains("needles: ")
+    on_the_disk(() => {
+      expect file_details.link_target("data/needles/last.json.damaged-1") == "../elsewhere".bytes
+    })
+  })
+}
+
+test "a folder that can't be read is warned of until another design is opened" with scenarios {
+  on_one_disk(() => {
+    plays("echo 1", solving)
+    on_the_disk(() => file_details.chmod("data/needles", 0))
+    window = start_window("echo 1")
+    expect types(window, "").contains("Work not saved. Some work couldn't be read.")
+
+    on_the_disk(() => file_details.chmod("data/needles", 0o700))
+    expect becomes_true(1s, () => screen(window).contains("\n Some work couldn't be read.\n"))
+    expect types(window, "n").contains("Find the shape")
   })
 }
 

@@ -1,7 +1,7 @@
 // What the whole program does with work that another window has saved.
 import file_details
 import io
-import server/scenarios { HostProcess, becomes_true, read_file, wait }
+import server/scenarios { HostProcess, becomes_true, consistently, read_file, wait }
 import /src/app { App }
 import /src/bar { Bar }
 import /src/machine { Step }
@@ -113,6 +113,32 @@ test "an older window keeps the route that it replaces, and says so" with scenar
     expect types(next, "").contains("══1:y══") and not screen(next).contains("2:")
     quits(next)
     brings_back_ten_stitches()
+  })
+}
+
+test "an older window keeps the route in a file that it removes" with scenarios {
+  on_one_disk(() => {
+    plays("echo 1", "ky")
+    windows = [1, 2].map(_ => start_window("echo 1"))
+    quits(windows[0], set_needles.trim_prefix("ky") + ten_stitches)
+    quits(windows[1], "x")
+    expect windows[1].terminal_output()
+      .contains("needles: other work was replaced, and kept as echo-1.json.kept-1")
+    expect saved_names() == ["echo-1.json.kept-1", "last.json"]
+    brings_back_ten_stitches()
+  })
+}
+
+test "a copy is still named on leaving, after another design has ended its warning" with scenarios {
+  on_one_disk(() => {
+    window = start_window("echo 1")
+    plays("echo 1", "b")
+    window.type_text("r")
+    expect becomes_true(1s, () => screen(window).contains(replaced))
+    types(window, "nr")
+    expect consistently(1s, () => not screen(window).contains(replaced))
+    quits(window)
+    expect window.terminal_output().count("kept as echo-1.json.kept-1") == 1
   })
 }
 

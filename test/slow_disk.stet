@@ -45,6 +45,27 @@ fn finds(edit shell: Pty, design: Str, text: Str) {
   quits(edit shell)
 }
 
+fn check_suspending_with_nowhere_to_save() {
+  io.make_folders("nowhere")
+  io.save("nowhere/needles", "mine")
+  var shell = start_shell("nowhere")
+  starts(edit shell, "echo 1")
+  suspends(edit shell, set_needles + sew)
+
+  runs(edit shell, "fg")
+  shell.wait_for("Work not saved.")
+  shell.wait_for("your best 15")
+  io.remove("nowhere/needles")
+  if not shell.wait_until(2s, shown => not shown.contains("not saved")) {
+    panic("the warning stayed")
+  }
+
+  quits(edit shell)
+  starts(edit shell, "")
+  for text in ["echo · design 1\n", "Finished", "your best 15"] { shell.wait_for(text) }
+  quits(edit shell)
+}
+
 fn check_suspending_on_a_slow_disk() {
   var shell = start_shell("suspending")
   starts(edit shell, "echo 1", "fsync:delay_enter=500ms")
@@ -126,6 +147,8 @@ fn check_hanging_up_during_a_slow_save() {
 }
 
 fn main() {
+  check_suspending_with_nowhere_to_save()
+
   _ = exec.output("strace -o /dev/null true") catch _ {
     io.save(settings.path("SKIP_FILE") else panic("SKIP_FILE isn't set"), "strace can't run here")
     return
