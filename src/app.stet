@@ -1,17 +1,13 @@
 // The state of the whole program.
 import ./bar { Needle }
 import ./demo { Demo, Subject }
+import ./design_id { DesignId }
 import ./game { Action, Game }
 import ./level { Level }
 import ./listing { Entry, Listing }
 import ./machine { Machine, Step }
-import ./puzzle { DesignNumber, Puzzle }
+import ./puzzle { Puzzle }
 import ./work { Work }
-
-pub data DesignId { level: Level, number: DesignNumber }
-
-// Designs are listed by level, and then by number.
-pub fn DesignId.rank(self) -> (Int, Int) { (Int(@level), @number) }
 
 // What's drawn on the cloth.
 pub type Look = both | design | stitches
@@ -96,7 +92,7 @@ pub spec fn App.has_marked_changes_since(self, before: App) -> Bool {
   }
 }
 
-fn DesignId.new_game(self) -> Game { Game.new(Puzzle.new(@level, @number)) }
+fn new_game(id: DesignId) -> Game { Game.new(Puzzle.new(id.level, id.number)) }
 
 // Opens a design, with the work that's `saved` on it and on the others.
 pub fn App.new(id: DesignId, saved: [Work] = []) -> App {
@@ -109,7 +105,7 @@ pub fn App.new(id: DesignId, saved: [Work] = []) -> App {
     if work.game.is_started() { shelf[work.id] = work.game }
   }
 
-  game = shelf.swap_remove(id)?.value else id.new_game()
+  game = shelf.swap_remove(id)?.value else new_game(id)
   App { id, game, shelf }
 }
 
@@ -126,7 +122,7 @@ pub fn App.take_changes(edit self) -> List<Work> {
   }
 
   replace(edit @changed, Set()).map(id => {
-    Work.new(id, if id == @id { @game } else { @shelf.get(id)?.value else id.new_game() })
+    Work.new(id, if id == @id { @game } else { @shelf.get(id)?.value else new_game(id) })
   })
 }
 
@@ -207,7 +203,7 @@ pub fn App.open(edit self, id: DesignId) {
   claim @id == id and @has_work_of(old self)
 
   if @game.is_started() { @shelf[@id] = Frozen.of(@game) }
-  @game = @shelf.swap_remove(id)?.value else id.new_game()
+  @game = @shelf.swap_remove(id)?.value else new_game(id)
   @id = id
   @demo = none
   @list = none

@@ -2,7 +2,8 @@
 import io
 import tasks
 import extra/term_ui as ui
-import ./app { App, DesignId, Trouble }
+import ./app { App, Trouble }
+import ./design_id { DesignId }
 import ./saves { Loaded, Outcome }
 import ./view
 import ./work { Fingerprint, Work }

@@ -1,6 +1,6 @@
 // These tests follow the keys in README.md and NOTES.md, and look at what the player ends up with.
 import /test/typist { after, solving }
-import ./app { DesignId }
+import ./design_id { DesignId }
 import ./machine { Step }
 
 const left = Step.stitch(:left)

@@ -1,6 +1,6 @@
 import /test/player { Player }
 import /test/typist { solving, solving_echo_2, solving_overlay_170 }
-import ./app { DesignId }
+import ./design_id { DesignId }
 import ./puzzle { Puzzle }
 
 // Returns the heading and the entries, with single spaces.

@@ -1,5 +1,5 @@
 // The list of the designs that have work, and the player's place in it.
-import ./app { DesignId }
+import ./design_id { DesignId }
 
 // How many entries are in view at once.
 pub const screenful = 18

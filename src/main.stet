@@ -7,8 +7,9 @@ import screen_io { ScreenIo }
 import tasks
 import terminal
 import extra/term_ui as ui
-import ./app { App, DesignId }
+import ./app { App }
 import ./autosave { Outbox, Unsaved }
+import ./design_id { DesignId }
 import ./level { Level }
 import ./puzzle { DesignNumber }
 import ./saves { Loaded }

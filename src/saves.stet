@@ -9,7 +9,7 @@ import json { Json }
 import parallel
 import settings
 import tasks
-import ./app { DesignId }
+import ./design_id { DesignId }
 import ./level { Level }
 import ./puzzle { DesignNumber }
 import ./work { Fingerprint, Work }

@@ -1,7 +1,7 @@
 import /test/player { Player }
 import /test/typist { set_needles, sew }
-import ./app { DesignId }
 import ./bar { Bar }
+import ./design_id { DesignId }
 import ./game { Action }
 import ./level { Level }
 import ./puzzle { Puzzle }

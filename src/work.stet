@@ -1,8 +1,8 @@
 // The player's work on one design, and the form in which it's saved.
 import json { Json }
 import sha256
-import ./app { DesignId }
 import ./bar { Bar, Column }
+import ./design_id { DesignId }
 import ./game { Game, Phase }
 import ./machine { Machine, Step }
 import ./pairing { OldNeedles }

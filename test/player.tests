@@ -1,8 +1,9 @@
 // A player for tests of the screen. A Session runs the view with no terminal, and nothing is saved.
 import extra/term_ui as ui
 import extra/tui { Frame }
-import /src/app { App, DesignId }
+import /src/app { App }
 import /src/cloth { Direction, Hole }
+import /src/design_id { DesignId }
 import /src/level { Level }
 import /src/machine { Machine }
 import /src/view

@@ -6,7 +6,7 @@
 import exec
 import io
 import settings
-import /src/app { DesignId }
+import /src/design_id { DesignId }
 import /src/game { Game }
 import /src/level { Level }
 import /src/pairing { OldNeedles }

@@ -1,7 +1,8 @@
 // The keys that tests type, and the games and the work that they make with no screen. Enter is
 // "\r", as a terminal sends it, so the same keys suit every kind of test.
 import extra/tui { Key }
-import /src/app { App, DesignId }
+import /src/app { App }
+import /src/design_id { DesignId }
 import /src/keys
 import /src/work { Work }
 
