@@ -8,6 +8,7 @@ import io { Folder }
 import json { Json }
 import parallel
 import settings
+import system { FsError }
 import tasks
 import ./design_id { DesignId }
 import ./level { Level }
@@ -16,7 +17,8 @@ import ./work { Fingerprint, Work }
 
 const last_name = "last.json"
 
-// Another window holds the lock for a few milliseconds, unless it has been stopped.
+// Another window holds the lock for a whole save. That's usually a few milliseconds, but on a slow
+// disk it can be longer than this, and then what was waiting fails as busy.
 const lock_wait = 3s
 
 data LastDesign { design: DesignId }
@@ -70,20 +72,36 @@ pub fn load() -> Loaded {
 
 fn Loaded.read_folder(edit self) {
   folder = Folder.open_to_edit(location())
+  @read_good_files(folder)
+  if @has_missed_a_file(folder) { @recheck_missed_files(folder) }
+}
+
+// This changes nothing, so it needs no lock. Any design that it can't load is left as `unread`.
+fn Loaded.read_good_files(edit self, folder: Folder) {
   ids = folder.list_names().filter_map(name => design_in(name))
-  files = ids.map(id => (id, glance(folder, file_name(id))))
+  files = ids.map(id => (id, try_read(folder, file_name(id))))
 
   // Nearly all of the time goes to inventing the designs.
   works = parallel.map(files, ((id, contents)) => Work.decode(id, try contents))
-  @works = works.filter_map(work => work)
-  @last = if glance(folder, last_name) is some(contents) { decode_last(contents) } else { none }
   for at, id in ids {
-    if works[at] is none { @unread.add(id) }
+    if works[at] is some(work) { @works.push(work) } else { @unread.add(id) }
   }
 
-  if @unread.is_empty() and (@last is not none or not folder.exists(last_name)) { return }
+  if try_read(folder, last_name) is some(contents) { @last = decode_last(contents) }
+}
 
-  // The rest are read again under the lock, as another window may have replaced them by now.
+fn try_read(folder: Folder, name: Str) -> List<u8>? {
+  folder.read(name) catch _ { none }
+}
+
+fn Loaded.has_missed_a_file(self, folder: Folder) -> Bool {
+  if not @unread.is_empty() { return true }
+  @last is none and folder.exists(last_name)
+}
+
+// Sets aside the files that are damaged. Each is read again first, under the lock, as another
+// window may have replaced it with a good one by now.
+fn Loaded.recheck_missed_files(edit self, folder: Folder) {
   _lock = folder.lock(lock_wait)
   for id in @unread.keys() {
     found = read_work(folder, id, edit @has_set_aside) catch _ {
@@ -98,51 +116,66 @@ fn Loaded.read_folder(edit self) {
   @last = read_last(folder, edit @has_set_aside)
 }
 
-// Reads a file without the lock. What went wrong, if anything, is found out by reading it again.
-fn glance(folder: Folder, name: Str) -> List<u8>? {
-  folder.read(name) catch _ { none }
-}
-
+// A design's file may hold a best. So one that's a link, or may not be read, makes this fail, and
+// is neither moved nor saved over.
 fn read_work(folder: Folder, id: DesignId, edit has_set_aside: Bool) -> Work? {
   claim if succeeds and result is some(work) { work.id == id }
 
+  damage = [FsError.is_folder, :not_file]
   read_or_set_aside(
     folder,
     file_name(id),
+    damage,
     edit has_set_aside,
     contents => Work.decode(id, contents),
   )
 }
 
+// This file holds no work, and leaving one that can't be read would make every save fail.
 fn read_last(folder: Folder, edit has_set_aside: Bool) -> DesignId? {
-  read_or_set_aside(folder, last_name, edit has_set_aside, contents => decode_last(contents))
+  damage = [FsError.is_folder, :not_file, :denied, :link]
+  read_or_set_aside(
+    folder,
+    last_name,
+    damage,
+    edit has_set_aside,
+    contents => decode_last(contents),
+  )
 }
 
-// Returns what a file holds, or none if its name is now free. The caller holds the lock.
+// Returns what a file holds, or none if its name is now free. It's set aside if `decode` refuses
+// it, or reading it fails for a reason in `damage`. The caller holds the lock.
 fn read_or_set_aside<T: Owned>(
   folder: Folder,
   name: Str,
+  damage: [FsError],
   edit has_set_aside: Bool,
   decode: fn([u8]) -> T?,
 ) -> T? {
   found = decode(folder.read(name)) catch e {
-    match e.reason {
-      :missing => return none
-      :is_folder | :not_file => none
-      :denied | :link if name == last_name => none  // It holds no work.
-      // This may be mended, and the file may hold a best, so it's neither moved nor saved over.
-      else => fail e
-    }
+    if e.reason is :missing { return none }
+    if not damage.has(e.reason) { fail e }
+    none
   }
 
   if found is none {
-    var number = 1
-    while folder.exists("{name}.damaged-{number}") { number += 1 }
-    folder.rename_new(name, "{name}.damaged-{number}")
+    folder.rename_new(name, numbered_names(folder, "{name}.damaged").free)
     has_set_aside = true
   }
 
   found
+}
+
+data NumberedNames { taken: List<Text>, free: Text }
+
+// Goes through the names STEM-1, STEM-2 and so on, as far as the first that's free.
+fn numbered_names(folder: Folder, stem: Str) -> NumberedNames {
+  var taken = List<Text>()
+  loop {
+    name = "{stem}-{taken.size + 1}"
+    if not folder.exists(name) { return NumberedNames { taken, free: name } }
+    taken.push(name)
+  }
 }
 
 pub data Outcome {
@@ -166,11 +199,7 @@ pub fn save(works: [Work], last: DesignId, known: Set<Fingerprint>) -> Outcome {
   // The screen has to go on, to say that the work isn't saved, even if the disk doesn't answer.
   cores.without_blocking(() => {
     var outcome = Outcome {}
-    outcome.write_folder(path, works, last, known) catch e {
-      outcome.saved.clear()
-      outcome.failure = e
-    }
-
+    outcome.write_folder(path, works, last, known) catch e { outcome.failure = e }
     outcome
   }) catch cores.Interrupted(_) {
     Outcome { failure: io.error(path, :busy) }
@@ -186,13 +215,22 @@ fn Outcome.write_folder(
 ) {
   folder = Folder.open_or_create(path)
   _lock = folder.lock(lock_wait)
+  var staged = Set<DesignId>()
   file_changes.save_many((edit batch) => {
     @stage_last(edit batch, folder, last) catch e { @failure = e }
     for work in works {
-      @stage_work(edit batch, folder, work, known) catch e { @failure = e }
+      {
+        @stage_work(edit batch, folder, work, known)
+        _ = staged.add(work.id)
+      } catch e {
+        @failure = e
+      }
+
       if not tasks.yield_now() { fail folder.error("", :canceled) }
     }
   })
+
+  @saved = staged
 }
 
 fn Outcome.stage_last(edit self, edit batch: SaveBatch, folder: Folder, design: DesignId) {
@@ -224,8 +262,6 @@ fn Outcome.stage_work(
   } else {
     folder.remove(name)
   }
-
-  @saved.add(work.id)
 }
 
 // Whether saving `later` would destroy needles or a route in `earlier` that aren't `known`.
@@ -237,20 +273,14 @@ fn is_lost(earlier: Work, later: Work, known: Set<Fingerprint>) -> Bool {
 // Puts a copy of `work` safely on the disk, and returns its name.
 fn keep_copy(folder: Folder, work: Work) -> Text {
   contents = work.encode().into_bytes()
-  var number = 1
-  loop {
-    name = "{file_name(work.id)}.kept-{number}"
-    if not folder.exists(name) {
-      folder.save_new(name, contents, mode: SaveOptions {}.mode)
-      return name
-    }
+  names = numbered_names(folder, "{file_name(work.id)}.kept")
 
-    // A save that keeps failing mustn't fill the folder with copies.
-    if glance(folder, name) == contents {
-      folder.sync()
-      return name
-    }
-
-    number += 1
+  // A save that keeps failing mustn't fill the folder with copies.
+  if names.taken.first_where(name => try_read(folder, name) == contents) is some(earlier) {
+    folder.sync()
+    return earlier
   }
+
+  folder.save_new(names.free, contents, mode: SaveOptions {}.mode)
+  names.free
 }
