@@ -7,23 +7,11 @@ import ./level { Level }
 import ./listing { Entry, Listing }
 import ./machine { Machine, Step }
 import ./puzzle { Puzzle }
+import ./trouble { Warnings }
 import ./work { Work }
 
 // What's drawn on the cloth.
 pub type Look = both | design | stitches
-
-// What the player has to be told about their saved work.
-pub data Trouble {
-  // Whether saving has failed, or is overdue.
-  is_unsaved: Bool = false,
-  // The rest are shown until another design is opened.
-  has_set_aside: Bool = false,
-  // Whether saved work that this window never had was replaced, and kept as a copy.
-  has_replaced: Bool = false,
-  has_load_failed: Bool = false,
-  // A design whose saved work couldn't be read.
-  unread: DesignId? = none,
-}
 
 pub type App {
   pub readonly id: DesignId,
@@ -46,7 +34,7 @@ pub type App {
   pub wants_to_suspend: Bool = false,
   // Why the last key was refused, or what it dropped.
   pub notice: Text? = none,
-  pub trouble: Trouble = Trouble {},
+  pub warnings: Warnings = Warnings.new(),
 }
   claim not @shelf.has(@id)
 
@@ -207,5 +195,5 @@ pub fn App.open(edit self, id: DesignId) {
   @id = id
   @demo = none
   @list = none
-  @trouble = Trouble { is_unsaved: @trouble.is_unsaved }
+  @warnings.dismiss()
 }

@@ -1,10 +1,10 @@
 // Saves in a task of its own, so that a slow disk or another window doesn't hold up the keys.
-import io
 import tasks
 import extra/term_ui as ui
-import ./app { App, Trouble }
+import ./app { App }
 import ./design_id { DesignId }
 import ./saves { Loaded, Outcome }
+import ./trouble { Warnings }
 import ./view
 import ./work { Fingerprint, Work }
 
@@ -27,11 +27,10 @@ pub shared port Outbox = Unsaved {
   post,
   batch,
   settle,
-  report,
-  last_failure,
-  kept_copies,
-  unread_to_name,
-  has_work,
+  take_outcomes,
+  was_last_try_busy,
+  has_changes_to,
+  has_changes,
   time_until_overdue,
   current_stage,
   enter,
@@ -51,21 +50,15 @@ pub type Unsaved {
   oldest_change: MonotonicTime? = none,
   // The same, for the changes that came too late for the latest try.
   oldest_untried_change: MonotonicTime? = none,
-  // Why the latest try failed.
-  failure: io.Error? = none,
+  was_busy: Bool = false,
   // What the tries have done since the last report.
-  has_set_aside: Bool = false,
-  has_replaced: Bool = false,
+  outcomes: List<Outcome> = [],
   // The needles and routes that this window has loaded or written.
   known: Set<Fingerprint>,
-  // The names of all the copies that it has kept of other work.
-  copies: Set<Text> = Set(),
-  // The designs whose files couldn't be read, and haven't been saved since.
-  unread: Set<DesignId>,
 }
 
 pub fn Unsaved.new(open: DesignId, loaded: Loaded) -> Unsaved {
-  Unsaved { open, known: loaded.fingerprints(), unread: loaded.unread }
+  Unsaved { open, known: loaded.fingerprints() }
 }
 
 fn Unsaved.post(edit self, take works: List<Work>, open: DesignId, now: MonotonicTime) {
@@ -79,7 +72,9 @@ fn Unsaved.post(edit self, take works: List<Work>, open: DesignId, now: Monotoni
   if @wants_try() { posted.wake_all() }
 }
 
-fn Unsaved.has_work(self) -> Bool { not @works.is_empty() }
+fn Unsaved.has_changes(self) -> Bool { not @works.is_empty() }
+
+fn Unsaved.has_changes_to(self, id: DesignId) -> Bool { @works.has(id) }
 
 fn Unsaved.time_until_overdue(self, now: MonotonicTime) -> Duration {
   max((@oldest_change else return forever) + patience - now, 0s)
@@ -94,7 +89,7 @@ fn Unsaved.enter(edit self, stage: Stage) {
 
 fn Unsaved.wants_try(self) -> Bool {
   match @stage {
-    :playing => @has_work() or @saved_open != @open
+    :playing => @has_changes() or @saved_open != @open
     :last_try_asked => true
     :last_try_begun | :last_try_over => false
   }
@@ -115,51 +110,33 @@ fn Unsaved.settle(edit self, batch: Batch, outcome: Outcome, now: MonotonicTime)
     if outcome.saved.has(work.id) and @works.get(work.id) == work { @works.swap_remove(work.id) }
   }
 
-  if not @has_work() {
+  if not @has_changes() {
     @oldest_change = none
   } else if outcome.saved.size == batch.works.size and @time_until_overdue(now) > 0s {
     @oldest_change = @oldest_untried_change
   }
 
-  @saved_open = if outcome.failure is none { batch.open } else { none }
-  @failure = outcome.failure
-  @unread = @unread.union(outcome.unread).difference(outcome.saved)
-  if outcome.has_set_aside { @has_set_aside = true }
-  if not outcome.copies.is_empty() { @has_replaced = true }
-  @copies.extend(outcome.copies)
+  @saved_open = if outcome.trouble.failure is none { batch.open } else { none }
+  @was_busy = outcome.trouble.failure?.reason == :busy
+  @outcomes.push(outcome)
   @known.extend(outcome.written)
   if @stage is :last_try_begun { @stage = :last_try_over }
   tried.wake_all()
 }
 
-// A failure is reported until a try succeeds, but the rest only once.
-fn Unsaved.report(edit self) -> Trouble {
-  Trouble {
-    is_unsaved: @failure is not none,
-    has_set_aside: replace(edit @has_set_aside, false),
-    has_replaced: replace(edit @has_replaced, false),
-  }
+fn Unsaved.take_outcomes(edit self) -> List<Outcome> { replace(edit @outcomes, []) }
+
+fn Unsaved.was_last_try_busy(self) -> Bool { @was_busy }
+
+fn note_outcomes(edit warnings: Warnings) {
+  for outcome in Outbox.take_outcomes() { warnings.note_save(outcome.trouble, outcome.saved) }
 }
-
-// Chooses the design that the screen names as unread, where it has been naming `named`.
-fn Unsaved.unread_to_name(self, named: DesignId?, open: DesignId) -> DesignId? {
-  if named is some(id) and @unread.has(id) { return id }
-  if @unread.has(open) { return open }
-  @unread.keys().filter(id => @works.has(id)).min_by(id => id.rank())
-}
-
-fn Unsaved.kept_copies(self) -> List<Text> { @copies.keys() }
-
-fn Unsaved.last_failure(self) -> io.Error? { @failure }
 
 // Tells the player how the saving is going, and has the view run again when a change is overdue.
 pub fn report(edit state: App) {
-  news = Outbox.report()
   time_left = Outbox.time_until_overdue(Clock.monotonic())
-  state.trouble.is_unsaved = news.is_unsaved or time_left == 0s
-  if news.has_set_aside { state.trouble.has_set_aside = true }
-  if news.has_replaced { state.trouble.has_replaced = true }
-  state.trouble.unread = Outbox.unread_to_name(state.trouble.unread, state.id)
+  note_outcomes(edit state.warnings)
+  state.warnings.refresh(state.id, time_left == 0s, id => Outbox.has_changes_to(id))
   if 0s < time_left <= patience { _ = ui.after("overdue", time_left) }
 }
 
@@ -205,9 +182,7 @@ fn catch_up() {
     wait_for_last_try()
 
     // The time may also go to waiting for another window's slow save.
-    while Outbox.has_work()
-        and Outbox.last_failure()?.reason == :busy
-        and tasks.sleep(interval) is :woke {
+    while Outbox.has_changes() and Outbox.was_last_try_busy() and tasks.sleep(interval) is :woke {
       Outbox.enter(:last_try_asked)
       wait_for_last_try()
     }
@@ -227,18 +202,10 @@ fn wait_for_last_try() {
   }
 }
 
-// Returns whether all the work is saved. The screen is closing, so any trouble goes to standard
-// error.
-pub fn finish() -> Bool {
-  if Outbox.report().has_set_aside { Log.line("needles: damaged saved work was set aside") }
-  if Outbox.has_work() and Outbox.last_failure() is some(e) {
-    Log.line("needles: your work is not saved: {e}")
-  }
-
-  // These are all named, since the screen may only have told of one for a moment.
-  for name in Outbox.kept_copies() {
-    Log.line("needles: other work was replaced, and kept as {name}")
-  }
-
-  not Outbox.has_work()
+// Tells the player what the screen no longer can, and returns whether all the work is saved.
+pub fn finish(edit warnings: Warnings) -> Bool {
+  warnings.dismiss()  // The screen has shown these.
+  note_outcomes(edit warnings)
+  warnings.log_on_leaving(Outbox.has_changes())
+  not Outbox.has_changes()
 }

@@ -13,6 +13,7 @@ import ./design_id { DesignId }
 import ./level { Level }
 import ./puzzle { DesignNumber }
 import ./saves { Loaded }
+import ./trouble { Warnings }
 import ./view
 
 // Every Needle at Once, an embroidery puzzle. With no arguments, it opens the design that you
@@ -37,9 +38,7 @@ fn Options.first_design(self, last: DesignId?) -> DesignId {
 
 fn start(options: Options, loaded: Loaded) -> App {
   var state = App.new(options.first_design(loaded.last), loaded.works)
-  state.trouble.has_set_aside = loaded.has_set_aside
-  state.trouble.has_load_failed = loaded.is_partial and loaded.unread.is_empty()
-  state.trouble.unread = loaded.unread.keys().min_by(id => id.rank())
+  state.warnings = Warnings.new(loaded.trouble)
   palette = terminal.palette(:output)
   state.has_letters = palette is :plain | :no_color
   state.has_few_colors = palette is :ansi16
@@ -85,7 +84,7 @@ fn play(options: Options) -> u8 {
       ending = run_view(edit state)
     }
 
-    is_saved = autosave.finish()
+    is_saved = autosave.finish(edit state.warnings)
     match ending {
       :quit => if is_saved { 0 } else { 1 }
       :interrupted => 130  // as a shell reports Ctrl-C

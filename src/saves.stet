@@ -13,6 +13,7 @@ import tasks
 import ./design_id { DesignId }
 import ./level { Level }
 import ./puzzle { DesignNumber }
+import ./trouble { Trouble }
 import ./work { Fingerprint, Work }
 
 const last_name = "last.json"
@@ -50,15 +51,7 @@ fn design_in(name: Str) -> DesignId? {
   if file_name(id) == name { id } else { none }
 }
 
-pub data Loaded {
-  works: List<Work> = [],
-  last: DesignId? = none,
-  has_set_aside: Bool = false,
-  // Whether some saved work is left out, because it couldn't be read.
-  is_partial: Bool = false,
-  // The designs that are known to be among that.
-  unread: Set<DesignId> = Set(),
-}
+pub data Loaded { works: List<Work> = [], last: DesignId? = none, trouble: Trouble = Trouble {} }
 
 pub fn Loaded.fingerprints(self) -> Set<Fingerprint> {
   Set.of(@works.flat_map(work => work.fingerprints()))
@@ -66,7 +59,11 @@ pub fn Loaded.fingerprints(self) -> Set<Fingerprint> {
 
 pub fn load() -> Loaded {
   var loaded = Loaded {}
-  loaded.read_folder() catch e { loaded.is_partial = e.reason is not :missing | :not_folder }
+  loaded.read_folder() catch e {
+    has_folder = e.reason is not :missing | :not_folder
+    loaded.trouble.has_load_failed = has_folder and loaded.trouble.unread.is_empty()
+  }
+
   loaded
 }
 
@@ -84,7 +81,7 @@ fn Loaded.read_good_files(edit self, folder: Folder) {
   // Nearly all of the time goes to inventing the designs.
   works = parallel.map(files, ((id, contents)) => Work.decode(id, try contents))
   for at, id in ids {
-    if works[at] is some(work) { @works.push(work) } else { @unread.add(id) }
+    if works[at] is some(work) { @works.push(work) } else { @trouble.unread.add(id) }
   }
 
   if try_read(folder, last_name) is some(contents) { @last = decode_last(contents) }
@@ -95,7 +92,7 @@ fn try_read(folder: Folder, name: Str) -> List<u8>? {
 }
 
 fn Loaded.has_missed_a_file(self, folder: Folder) -> Bool {
-  if not @unread.is_empty() { return true }
+  if not @trouble.unread.is_empty() { return true }
   @last is none and folder.exists(last_name)
 }
 
@@ -103,22 +100,18 @@ fn Loaded.has_missed_a_file(self, folder: Folder) -> Bool {
 // window may have replaced it with a good one by now.
 fn Loaded.recheck_missed_files(edit self, folder: Folder) {
   _lock = folder.lock(lock_wait)
-  for id in @unread.keys() {
-    found = read_work(folder, id, edit @has_set_aside) catch _ {
-      @is_partial = true
-      continue
-    }
-
-    @unread.swap_remove(id)
+  for id in @trouble.unread.keys() {
+    found = read_work(folder, id, edit @trouble) catch _ { continue }
+    @trouble.unread.swap_remove(id)
     if found is some(work) { @works.push(work) }
   }
 
-  @last = read_last(folder, edit @has_set_aside)
+  @last = read_last(folder, edit @trouble)
 }
 
 // A design's file may hold a best. So one that's a link, or may not be read, makes this fail, and
 // is neither moved nor saved over.
-fn read_work(folder: Folder, id: DesignId, edit has_set_aside: Bool) -> Work? {
+fn read_work(folder: Folder, id: DesignId, edit trouble: Trouble) -> Work? {
   claim if succeeds and result is some(work) { work.id == id }
 
   damage = [FsError.is_folder, :not_file]
@@ -126,21 +119,15 @@ fn read_work(folder: Folder, id: DesignId, edit has_set_aside: Bool) -> Work? {
     folder,
     file_name(id),
     damage,
-    edit has_set_aside,
+    edit trouble,
     contents => Work.decode(id, contents),
   )
 }
 
 // This file holds no work, and leaving one that can't be read would make every save fail.
-fn read_last(folder: Folder, edit has_set_aside: Bool) -> DesignId? {
+fn read_last(folder: Folder, edit trouble: Trouble) -> DesignId? {
   damage = [FsError.is_folder, :not_file, :denied, :link]
-  read_or_set_aside(
-    folder,
-    last_name,
-    damage,
-    edit has_set_aside,
-    contents => decode_last(contents),
-  )
+  read_or_set_aside(folder, last_name, damage, edit trouble, contents => decode_last(contents))
 }
 
 // Returns what a file holds, or none if its name is now free. It's set aside if `decode` refuses
@@ -149,7 +136,7 @@ fn read_or_set_aside<T: Owned>(
   folder: Folder,
   name: Str,
   damage: [FsError],
-  edit has_set_aside: Bool,
+  edit trouble: Trouble,
   decode: fn([u8]) -> T?,
 ) -> T? {
   found = decode(folder.read(name)) catch e {
@@ -160,7 +147,7 @@ fn read_or_set_aside<T: Owned>(
 
   if found is none {
     folder.rename_new(name, numbered_names(folder, "{name}.damaged").free)
-    has_set_aside = true
+    trouble.has_set_aside = true
   }
 
   found
@@ -181,28 +168,23 @@ fn numbered_names(folder: Folder, stem: Str) -> NumberedNames {
 pub data Outcome {
   // The designs whose work is now safely on the disk.
   saved: Set<DesignId> = Set(),
-  // Those that weren't saved because their files couldn't be read.
-  unread: Set<DesignId> = Set(),
   // This window's needles and routes that may now be on the disk, even if the save then failed.
   written: List<Fingerprint> = [],
-  // The names of the copies in which replaced work was kept.
-  copies: List<Text> = [],
-  has_set_aside: Bool = false,
-  failure: io.Error? = none,
+  trouble: Trouble = Trouble {},
 }
 
 // Saves each of these, and that the player is on the design `last`. A file that fails doesn't stop
 // the others. `known` has the needles and routes that this window has loaded or written.
 pub fn save(works: [Work], last: DesignId, known: Set<Fingerprint>) -> Outcome {
-  path = location() catch e { return Outcome { failure: e } }
+  path = location() catch e { return Outcome { trouble: Trouble { failure: e } } }
 
   // The screen has to go on, to say that the work isn't saved, even if the disk doesn't answer.
   cores.without_blocking(() => {
     var outcome = Outcome {}
-    outcome.write_folder(path, works, last, known) catch e { outcome.failure = e }
+    outcome.write_folder(path, works, last, known) catch e { outcome.trouble.failure = e }
     outcome
   }) catch cores.Interrupted(_) {
-    Outcome { failure: io.error(path, :busy) }
+    Outcome { trouble: Trouble { failure: io.error(path, :busy) } }
   }
 }
 
@@ -217,13 +199,13 @@ fn Outcome.write_folder(
   _lock = folder.lock(lock_wait)
   var staged = Set<DesignId>()
   file_changes.save_many((edit batch) => {
-    @stage_last(edit batch, folder, last) catch e { @failure = e }
+    @stage_last(edit batch, folder, last) catch e { @trouble.failure = e }
     for work in works {
       {
         @stage_work(edit batch, folder, work, known)
         _ = staged.add(work.id)
       } catch e {
-        @failure = e
+        @trouble.failure = e
       }
 
       if not tasks.yield_now() { fail folder.error("", :canceled) }
@@ -234,7 +216,7 @@ fn Outcome.write_folder(
 }
 
 fn Outcome.stage_last(edit self, edit batch: SaveBatch, folder: Folder, design: DesignId) {
-  if read_last(folder, edit @has_set_aside) == design { return }
+  if read_last(folder, edit @trouble) == design { return }
   batch.stage(folder, last_name, SaveOptions {}, add => add(json.encode(LastDesign { design })))
 }
 
@@ -246,14 +228,14 @@ fn Outcome.stage_work(
   known: Set<Fingerprint>,
 ) {
   name = file_name(work.id)
-  earlier = read_work(folder, work.id, edit @has_set_aside) catch e {
-    @unread.add(work.id)
+  earlier = read_work(folder, work.id, edit @trouble) catch e {
+    @trouble.unread.add(work.id)
     fail e
   }
 
   merged = work.over(earlier)
   if earlier is some(other) and is_lost(other, merged, known) {
-    @copies.push(keep_copy(folder, other))
+    @trouble.copies.add(keep_copy(folder, other))
   }
 
   @written.append(work.fingerprints())

@@ -20,6 +20,9 @@ fn saves(typed: Str) {
   expect outcome == Outcome { saved: Set.of([work.id]), written: work.fingerprints() }
 }
 
+// Whether the player would be told that some work couldn't be read.
+fn Loaded.is_partial(self) -> Bool { @trouble.has_load_failed or not @trouble.unread.is_empty() }
+
 test "with no folder, nothing is saved" { expect load() == Loaded {} }
 
 test "the work on each design is loaded, with the last design" {
@@ -43,7 +46,8 @@ test "the folder is under ~/.local/share if XDG_DATA_HOME is unset or empty" {
 
 test "with nowhere to save, that fails" {
   Env.vars.clear()
-  expect load() == Loaded {} and save([work_after("r")], first_design, Set()).failure is not none
+  expect load() == Loaded {}
+    and save([work_after("r")], first_design, Set()).trouble.failure is not none
 }
 
 test "a design that no longer has any work loses its file" {
@@ -82,7 +86,8 @@ test "a file that can't be saved doesn't stop the others" {
   saves(solving)
   file_details.chmod(first_file, 0o400)
   outcome = save([work_after("r"), work_after("nr")], first_design, Set())
-  expect outcome.saved.keys() == [work_after("nr").id] and outcome.failure?.reason == :denied
+  expect outcome.saved.keys() == [work_after("nr").id]
+    and outcome.trouble.failure?.reason == :denied
   expect load().works == [work_after(solving), work_after("nr")]
 }
 
@@ -93,7 +98,7 @@ test "windows that save at once keep all their designs, and the lowest best" {
   Disk.restart(Sim.below(9))
 
   loaded = load()
-  expect not loaded.is_partial and loaded.works.has(work_after("nnnr"))
+  expect not loaded.is_partial() and loaded.works.has(work_after("nnnr"))
   for at, work in works {
     if not outcomes[at].saved.has(work.id) or not work.game.is_started() { continue }
     kept = loaded.works.first_where(other => other.id == work.id) else panic("it was lost")
@@ -113,7 +118,8 @@ test "a damaged file is set aside as it's loaded, and costs only what it held" {
     Loaded { works: [work_after("nr")], last: first_design }
   }
 
-  expect load() == Loaded { ..expected, has_set_aside: true } and load() == expected
+  expect load() == Loaded { ..expected, trouble: Trouble { has_set_aside: true } }
+    and load() == expected
   expect io.read_text("data/needles/{name}.damaged-1") == "moth"
 }
 
@@ -126,7 +132,7 @@ test "a file that's damaged during play is set aside, and never over an earlier 
     expect save([work_after("r")], first_design, known) == Outcome {
       saved: Set.of([first_design]),
       written: work_after("r").fingerprints(),
-      has_set_aside: true,
+      trouble: Trouble { has_set_aside: true },
     }
   }
 
@@ -137,7 +143,7 @@ test "a file that's damaged during play is set aside, and never over an earlier 
 test "a damaged file isn't removed with its design's work" {
   saves("r")
   io.save(first_file, "moth")
-  expect save([work_after("rx")], first_design, Set()).has_set_aside
+  expect save([work_after("rx")], first_design, Set()).trouble.has_set_aside
   expect io.read_text("data/needles/echo-1.json.damaged-1") == "moth"
 }
 
@@ -161,7 +167,8 @@ test "a folder or a pipe is set aside too, and so is a last.json that can't be r
   }
 
   last: DesignId? = if name == "last.json" { none } else { work_after("nr").id }
-  expect load() == Loaded { works: [work_after("nr")], last, has_set_aside: true }
+  expect load()
+    == Loaded { works: [work_after("nr")], last, trouble: Trouble { has_set_aside: true } }
   saves("r")
 }
 
@@ -172,8 +179,7 @@ test "a damaged file that can't be set aside is left out, and isn't saved over" 
   expect load() == Loaded {
     works: [work_after("nr")],
     last: work_after("nr").id,
-    is_partial: true,
-    unread: Set.of([first_design]),
+    trouble: Trouble { unread: Set.of([first_design]) },
   }
 
   expect save([work_after("r")], first_design, Set()).saved.is_empty()
@@ -183,7 +189,7 @@ test "a damaged file that can't be set aside is left out, and isn't saved over" 
 test "a failing disk doesn't get good work set aside, or left out in silence" {
   saves(solving)
   loaded = simulate(() => load())
-  expect loaded.is_partial or loaded.works == [work_after(solving)]
+  expect loaded.is_partial() or loaded.works == [work_after(solving)]
   expect load() == Loaded { works: [work_after(solving)], last: first_design }
 }
 
@@ -232,15 +238,14 @@ test "whatever keeps good work from being read, it stays as it is, and others ar
   saves(solving)
   other = work_after("nr")
   while_out_of_reach(each(Obstacle.all), () => {
-    if each(false, true) { expect not load().has_set_aside }
+    if each(false, true) { expect not load().trouble.has_set_aside }
     outcome = save([work_after(each("b", "rx", solving_dearly)), other], first_design, Set())
-    expect outcome.saved.keys() == [other.id] and not outcome.has_set_aside
-    expect outcome.failure is not none and outcome.unread.keys() == [first_design]
+    expect outcome.saved.keys() == [other.id] and not outcome.trouble.has_set_aside
+    expect outcome.trouble.failure is not none and outcome.trouble.unread.keys() == [first_design]
     expect load() == Loaded {
       works: [other],
       last: first_design,
-      is_partial: true,
-      unread: Set.of([first_design]),
+      trouble: Trouble { unread: Set.of([first_design]) },
     }
   })
 
@@ -255,7 +260,7 @@ fn copy_of(number: Int) -> Work? {
 test "work that a window never had is kept, and never over an earlier copy" {
   for typed in ["r\rk", "b"] {
     saves(typed)
-    expect save([work_after(each("g", "rx"))], first_design, Set()).copies.size == 1
+    expect save([work_after(each("g", "rx"))], first_design, Set()).trouble.copies.size == 1
   }
 
   expect [1, 2].map(number => copy_of(number)) == [work_after("r\rk"), work_after("b")]
@@ -265,14 +270,20 @@ test "the cursor, undoing and a best that stays don't make work another's" {
   (mine, theirs) = each(("r", "rl"), ("r", "r\r"), ("r\rkh", "r\rkhu"), ("r\rkh", "r\rkh\t"))
   saves(solving)
   saves(theirs)
-  expect save([work_after("b")], first_design, Set.of(work_after(mine).fingerprints())).copies
-    .is_empty()
+  expect save(
+    [work_after("b")],
+    first_design,
+    Set.of(work_after(mine).fingerprints()),
+  ).trouble.copies.is_empty()
 }
 
 test "the same needles on another design don't make work known" {
   saves("r")
-  expect save([work_after("b")], first_design, Set.of(work_after("nr").fingerprints())).copies.size
-    == 1
+  expect save(
+    [work_after("b")],
+    first_design,
+    Set.of(work_after("nr").fingerprints()),
+  ).trouble.copies.size == 1
 }
 
 test "a save that keeps failing keeps one copy" {
@@ -291,7 +302,8 @@ test "whatever fails, another window's route is in its file or in a copy" {
   outcomes = simulate(() => [1, 2].map(_ => save([mine], first_design, Set())))
   Disk.restart(Sim.below(9))
   if not load().works.has(work_after("r\rkh")) {
-    expect copy_of(1) == work_after("r\rkh") and outcomes.any(outcome => outcome.copies.size > 0)
+    expect copy_of(1) == work_after("r\rkh")
+      and outcomes.any(outcome => outcome.trouble.copies.size > 0)
   }
 }
 
@@ -302,7 +314,7 @@ test "whatever fails, a window makes no copy of its own work" {
     for typed in ["r\rk", "r\rkh"] {
       outcome = save([work_after(typed)], first_design, known)
       known.extend(outcome.written)
-      expect outcome.copies.is_empty()
+      expect outcome.trouble.copies.is_empty()
     }
   })
 }

@@ -2,7 +2,7 @@
 import screen_io { ScreenIo }
 import extra/term_ui as ui
 import extra/tui { Frame, Run, Style }
-import ./app { App, Trouble }
+import ./app { App }
 import ./board { Board }
 import ./cloth { Cloth, Direction, Faults }
 import ./demo { Subject }
@@ -13,6 +13,7 @@ import ./keys
 import ./level
 import ./list_page
 import ./machine { Machine, Step }
+import ./trouble { Warnings }
 
 // The page is the hoop, with two lines above it and six below.
 const page_width = hoop.width
@@ -30,7 +31,7 @@ const warning = Style { color: :red, bold: true }
 pub fn show(edit state: App) {
   ui.with_size((columns, rows) => {
     if columns < page_width or rows < page_height {
-      ask_for_room(state.trouble)
+      ask_for_room(state.warnings)
     } else {
       handle_events(edit state)
       ui.canvas(
@@ -50,29 +51,18 @@ pub fn show_waiting() {
 }
 
 // The player can't see their work, so this has no way to change it.
-fn ask_for_room(trouble: Trouble) {
+fn ask_for_room(warnings: Warnings) {
   if ui.is_pressed(:char('q')) { ui.quit() }
   ui.text(
     "The cloth needs a terminal of {page_width} by {page_height}. Enlarge it, or press q to quit."
   )
-  for line in warning_lines(trouble) { ui.text(line, style: warning) }
+  for line in warning_lines(warnings) { ui.text(line, style: warning) }
 }
 
 // Returns one line, or two if they don't all fit on one.
-fn warning_lines(trouble: Trouble) -> List<Text> {
-  var warnings = List<Text>()
-  if trouble.is_unsaved { warnings.push("Work not saved.") }
-  if trouble.unread is some(id) {
-    warnings.push("Work on {id.level.name} {id.number} couldn't be read.")
-  } else if trouble.has_load_failed {
-    warnings.push("Some work couldn't be read.")
-  }
-
-  if trouble.has_set_aside { warnings.push("Damaged saved work was set aside.") }
-  if trouble.has_replaced { warnings.push("Other work was replaced and kept.") }
-
+fn warning_lines(warnings: Warnings) -> List<Text> {
   var lines = List<Text>()
-  for text in warnings {
+  for text in warnings.sentences() {
     if edit lines.last() is some(line) and line.size + 1 + text.size <= page_width - 2 {
       line.add(" {text}")
     } else {
@@ -106,7 +96,7 @@ fn handle_events(edit state: App) {
 
 fn page(state: App) -> Frame {
   var frame = Frame.new((page_width, page_height))
-  warnings = warning_lines(state.trouble)
+  warnings = warning_lines(state.warnings)
 
   // A second line of warnings takes the title's place, and the design's too if it has to.
   heading = warnings.get(1) else "Every Needle at Once"

@@ -1,3 +1,4 @@
+import io
 import /test/player { Player }
 import /test/typist { set_needles, sew }
 import ./bar { Bar }
@@ -5,6 +6,7 @@ import ./design_id { DesignId }
 import ./game { Action }
 import ./level { Level }
 import ./puzzle { Puzzle }
+import ./trouble { Trouble }
 
 // The terminal's size
 
@@ -38,9 +40,12 @@ test "the longest design number leaves the title whole" {
 
 // Warnings
 
+const failure = io.Error { path: "needles", reason: :full }
+
 test "all trouble with saved work is shown on every page, even in a small terminal" {
   var player = Player.new(size: each((79, 24), (60, 20)))
-  player.state.trouble = Trouble { is_unsaved: true, has_set_aside: true, has_load_failed: true }
+  player.state.warnings =
+    Warnings.new(Trouble { failure, has_set_aside: true, has_load_failed: true })
 
   screen = player.types(each("", "r\rl", "\r", "m", "?", "o")).words().list().join(" ")
   expect screen.contains(
@@ -52,7 +57,9 @@ test "warnings that don't fit on one line are all shown, whichever design they n
   id = DesignId { level: each(:echo, :neighbors), number: each(1, Int.max_value()) }
   var player = Player.new(id.level, id.number, size: each((79, 24), (60, 20)))
   has_replaced = each(false, true)
-  player.state.trouble = Trouble { is_unsaved: true, has_set_aside: true, has_replaced, unread: id }
+  var met = Trouble { failure, has_set_aside: true, unread: Set.of([id]) }
+  if has_replaced { met.copies.add("echo-1.json.kept-1") }
+  player.state.warnings = Warnings.new(met)
 
   screen = player.types(each("", "m", "?", "o")).words().list().join(" ")
   expect screen.contains("Work not saved. Work on {id.level.name} {id.number} couldn't be read.")
@@ -65,7 +72,8 @@ test "warnings that don't fit on one line are all shown, whichever design they n
 
 test "on another design, only a failed save is still shown" {
   var player = Player.new()
-  player.state.trouble = Trouble { is_unsaved: true, has_set_aside: true, has_load_failed: true }
+  player.state.warnings =
+    Warnings.new(Trouble { failure, has_set_aside: true, has_load_failed: true })
 
   expect player.types("n").lines()[1] == " Work not saved."
 }
