@@ -8,13 +8,15 @@ import tasks
 import terminal
 import extra/term_ui as ui
 import ./app { App }
-import ./autosave { Outbox, Unsaved }
+import ./autosave { Inbox, Outbox, Outcomes }
+import ./backlog { Backlog }
 import ./design_id { DesignId }
 import ./level { Level }
 import ./puzzle { DesignNumber }
 import ./saves { Loaded }
 import ./trouble { Warnings }
 import ./view
+import ./work { Fingerprint }
 
 // Every Needle at Once, an embroidery puzzle. With no arguments, it opens the design that you
 // were last on.
@@ -28,8 +30,8 @@ Options is cli.Cli { level as "LEVEL", design as "DESIGN" }
 // A random design has a short number, so that it's easy to pass on to a friend.
 const random_designs = 999
 
-// How long the program has after a signal such as SIGTERM, to save or else say that it couldn't.
-const time_to_stop = autosave.time_to_stop + 1s
+// After a signal, the program outlasts its saving by a second, to say if that didn't succeed.
+const time_to_exit = autosave.time_after_signal + 1s
 
 fn Options.first_design(self, last: DesignId?) -> DesignId {
   if @level is none and last is some(id) { return id }
@@ -46,7 +48,7 @@ fn start(options: Options, loaded: Loaded) -> App {
 }
 
 fn show_and_save(edit state: App) {
-  autosave.report(edit state)
+  if autosave.update_warnings(edit state) is some(delay) { _ = ui.after("overdue", delay) }
   view.show(edit state)
   autosave.post(edit state)
 
@@ -57,9 +59,9 @@ fn show_and_save(edit state: App) {
 }
 
 // Runs the view until it ends, and its last save is over.
-fn run_view(edit state: App) -> ui.Ending {
+fn run_view(edit state: App, edit known: Set<Fingerprint>) -> ui.Ending {
   options = ui.Options { uses_mouse: false, uses_alt: false, redraw_on: autosave.tried }
-  autosave.while_saving(() => {
+  autosave.while_saving(edit known, view.show_waiting, () => {
     ending = ui.run(
       edit state,
       options,
@@ -74,14 +76,14 @@ fn run_view(edit state: App) -> ui.Ending {
 // Plays until the player leaves, and returns the exit code.
 fn play(options: Options) -> u8 {
   loaded = saves.load()
-  var state = start(options, loaded)
-  with Outbox = Unsaved.new(state.id, loaded) {
-    var ending = run_view(edit state)
+  var state = start(options, loaded), known = loaded.fingerprints()
+  with Outbox = Backlog.new(state.id), Inbox = Outcomes {} {
+    var ending = run_view(edit state, edit known)
 
     // The game is only suspended between views, when it can't be holding the folder's lock.
     while replace(edit state.wants_to_suspend, false) and not tasks.is_canceled() {
       _ = ScreenIo.suspend()
-      ending = run_view(edit state)
+      ending = run_view(edit state, edit known)
     }
 
     is_saved = autosave.finish(edit state.warnings)
@@ -96,7 +98,7 @@ pub fn main() -> u8 {
   options = cli.read<Options>("needles") catch e { return cli.report(e) }
 
   // The last save is made before the terminal is put back, so that a second Ctrl-C can't stop it.
-  (exit_code, received) = terminal.full_screen(time_to_stop, screen => with ScreenIo = screen.io() {
+  (exit_code, received) = terminal.full_screen(time_to_exit, screen => with ScreenIo = screen.io() {
     play(options)
   }) catch e {
     return io.report(1, "needles: can't use the terminal: {e}")
