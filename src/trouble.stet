@@ -22,14 +22,12 @@ pub data Trouble {
 }
 
 // Adds what a `later` save met, and takes away what it has mended.
-fn Trouble.followed_by(self, later: Trouble, saved: Set<DesignId>) -> Trouble {
-  Trouble {
-    ..self,
-    failure: later.failure,
-    unread: @unread.union(later.unread).difference(saved),
-    has_set_aside: @has_set_aside or later.has_set_aside,
-    copies: @copies.union(later.copies),
-  }
+fn Trouble.add_save(edit self, later: Trouble, saved: Set<DesignId>) {
+  @failure = later.failure
+  @unread.add_all(later.unread)
+  @unread.retain(id => not saved.has(id))
+  if later.has_set_aside { @has_set_aside = true }
+  @copies.add_all(later.copies)
 }
 
 // The troubles are frozen because this is copied at each key, with the rest of the state.
@@ -49,8 +47,8 @@ pub fn Warnings.new(in_loading: Trouble = Trouble {}) -> Warnings {
 fn first_of(designs: Set<DesignId>) -> DesignId? { designs.keys().min_by(id => id.rank()) }
 
 pub fn Warnings.note_save(edit self, met: Trouble, saved: Set<DesignId>) {
-  @since_start = Frozen.of(@since_start.followed_by(met, saved))
-  @since_dismissal = Frozen.of(@since_dismissal.followed_by(met, saved))
+  @since_start.edit_value(total => total.add_save(met, saved))
+  @since_dismissal.edit_value(total => total.add_save(met, saved))
 }
 
 // Catches up with the player. `is_waiting` says whether a design has unsaved changes, and
