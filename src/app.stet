@@ -133,6 +133,8 @@ pub fn App.act(edit self, action: Action) {
 
 pub fn App.change_look(edit self) { @look = Look.all[(Int(@look) + 1) % Look.all.size] }
 
+pub fn App.shows_cloth(self) -> Bool { not @is_help_open and @list is none }
+
 spec fn App.try_for(self, subject: Subject) -> Machine? {
   if subject is :machine { @game.puzzle.solution } else { @game.best_try }
 }

@@ -1,4 +1,3 @@
-import extra/term_ui as ui
 import server/scenarios
 import /test/player { Player }
 import /test/windows

@@ -1,11 +1,35 @@
-// What each key does.
-import extra/tui { Key }
+// What each key does. Only Ctrl-C, which quits, and Ctrl-L, which redraws, are left to term_ui.
+import extra/tui { Event, Key }
 import ./app { App }
 import ./cloth { Direction, Thread }
 import ./demo { Demo }
 import ./game { Action }
 import ./listing
 import ./machine
+
+// `leave` ends the view, to quit or to suspend.
+pub type Response = used | unused | leave
+
+// Unless the terminal `has_room` for the page, the player can't see their work, and can only leave.
+pub fn handle(edit state: App, event: Event, has_room: Bool) -> Response {
+  claim if not has_room { state.has_work_of(old state) }
+
+  // On the help page, q only closes that page.
+  shows_help = has_room and state.is_help_open
+  match event {
+    :key(:char('q'), :plain) if not shows_help => return :leave
+    :key(:char('z'), :ctrl) => {
+      state.wants_to_suspend = true
+      return :leave
+    }
+    :key(key, :plain) if has_room => press(edit state, key)
+    // Some terminals send Backspace as Ctrl-H.
+    :key(:char('h'), :ctrl) if has_room => press(edit state, :backspace)
+    else => return :unused
+  }
+
+  :used
+}
 
 table arrow(key: Key) -> Direction? {
   :left or :char('h')  => :left

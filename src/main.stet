@@ -11,6 +11,7 @@ import ./app { App }
 import ./autosave { Inbox, Outbox, Outcomes }
 import ./backlog { Backlog }
 import ./design_id { DesignId }
+import ./events
 import ./level { Level }
 import ./puzzle { DesignNumber }
 import ./saves { Loaded }
@@ -47,15 +48,10 @@ fn start(options: Options, loaded: Loaded) -> App {
   state
 }
 
-fn show_and_save(edit state: App) {
+fn respond_and_save(edit state: App) {
   if autosave.update_warnings(edit state) is some(delay) { _ = ui.after("overdue", delay) }
-  view.show(edit state)
+  events.respond(edit state)
   autosave.post(edit state)
-
-  if ui.is_pressed(:char('z'), mods: :ctrl) {
-    state.wants_to_suspend = true
-    ui.quit()
-  }
 }
 
 // Runs the view until it ends, and its last save is over.
@@ -65,7 +61,7 @@ fn run_view(edit state: App, edit known: Set<Fingerprint>) -> ui.Ending {
     ending = ui.run(
       edit state,
       options,
-      (edit draft, edit provider) => with ui.View = edit provider { show_and_save(edit draft) },
+      (edit draft, edit provider) => with ui.View = edit provider { respond_and_save(edit draft) },
     )
 
     autosave.post(edit state)

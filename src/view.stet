@@ -9,7 +9,6 @@ import ./demo { Subject }
 import ./game { Game }
 import ./help
 import ./hoop
-import ./keys
 import ./level
 import ./list_page
 import ./machine { Machine, Step }
@@ -19,8 +18,6 @@ import ./trouble { Warnings }
 const page_width = hoop.width
 const page_height = hoop.height + 8
 
-const demo_step_time = 250ms
-
 const plain = Style {}
 const faint = Style { dim: true }
 const strong = Style { bold: true }
@@ -28,21 +25,12 @@ const good = Style { color: :green, bold: true }
 const aside = Style { color: :cyan, bold: true }
 const warning = Style { color: :red, bold: true }
 
-pub fn show(edit state: App) {
-  ui.with_size((columns, rows) => {
-    if columns < page_width or rows < page_height {
-      ask_for_room(state.warnings)
-    } else {
-      handle_events(edit state)
-      ui.canvas(
-        (edit frame) => frame.put_frame(
-          (columns - page_width) / 2,
-          (rows - page_height) / 2,
-          page(state),
-        )
-      )
-    }
-  })
+pub fn fits(columns: Int, rows: Int) -> Bool { columns >= page_width and rows >= page_height }
+
+// Shows the page in the middle of a terminal that it fits.
+pub fn show(state: App, columns: Int, rows: Int) {
+  (left, top) = ((columns - page_width) / 2, (rows - page_height) / 2)
+  ui.canvas((edit frame) => frame.put_frame(left, top, page(state)))
 }
 
 // Clears the screen once the view has ended, and says what the player is waiting for.
@@ -50,9 +38,7 @@ pub fn show_waiting() {
   _ = ScreenIo.draw("\x1b[0m\x1b[2J\x1b[H Work not saved yet. Still saving…")
 }
 
-// The player can't see their work, so this has no way to change it.
-fn ask_for_room(warnings: Warnings) {
-  if ui.is_pressed(:char('q')) { ui.quit() }
+pub fn ask_for_room(warnings: Warnings) {
   ui.text(
     "The cloth needs a terminal of {page_width} by {page_height}. Enlarge it, or press q to quit."
   )
@@ -71,27 +57,6 @@ fn warning_lines(warnings: Warnings) -> List<Text> {
   }
 
   lines
-}
-
-fn handle_events(edit state: App) {
-  // On the help page, q only closes that page.
-  if not state.is_help_open and ui.is_pressed(:char('q')) { ui.quit() }
-  ui.on_event(event => {
-    key = match event {
-      :key(pressed, :plain) => pressed
-      :key(:char('h'), :ctrl) => :backspace  // as some terminals send it
-      else => return false
-    }
-
-    keys.press(edit state, key)
-    true
-  })
-
-  // A route that's playing waits while the help or the list covers it.
-  if state.is_help_open or state.list is not none { return }
-  if edit state.demo is some(shown) and shown.is_playing and ui.every("demo", demo_step_time) {
-    shown.advance()
-  }
 }
 
 fn page(state: App) -> Frame {

@@ -4,9 +4,9 @@ import extra/tui { Frame }
 import /src/app { App }
 import /src/cloth { Direction, Hole }
 import /src/design_id { DesignId }
+import /src/events
 import /src/level { Level }
 import /src/machine { Machine }
-import /src/view
 import ./onlooker { Marker, Sight }
 
 pub data Player { state: App, session: ui.Session }
@@ -17,7 +17,7 @@ pub fn Player.new(level: Level = :echo, number: Int = 1, size: (Int, Int) = (80,
 
 pub fn Player.screen(edit self) -> Frame {
   edit state = @state
-  @session.render((edit provider) => with ui.View = edit provider { view.show(edit state) })
+  @session.render((edit provider) => with ui.View = edit provider { events.respond(edit state) })
 }
 
 // Returns the text on the screen after these keys are typed.
