@@ -1,5 +1,11 @@
 // The page that explains the puzzle.
+import extra/tui { Frame }
 import ./machine { cut_price, pause_price, stitch_price }
+import ./styles { plain }
+
+pub fn draw(edit frame: Frame, top: Int) {
+  for row, line in text().lines() { frame.put(1, top + row, line, plain) }
+}
 
 pub fn text() -> Text {
   """

@@ -1,19 +1,19 @@
 // Draws the list of designs.
 import extra/tui { Frame, Style }
+import ./hints
 import ./listing { Entry, Listing, Standing }
+import ./styles { plain, strong }
 
-// The heading and a blank line are above the entries.
-const entries_top = 2
-
-pub fn draw(list: Listing, width: Int) -> Frame {
-  var frame = Frame.new((width, entries_top + listing.screenful))
+pub fn draw(edit frame: Frame, top: Int, list: Listing) {
   counts = Standing.all.map(standing => {
     "{list.entries.count(entry => entry.standing() == standing)} {standing.name}"
   })
 
-  frame.put(1, 0, counts.join(" · "), Style { bold: true })
+  frame.put(1, top, counts.join(" · "), strong)
+
+  entries_top = top + 2
   if list.entries.is_empty() {
-    frame.put(1, entries_top, "The list is empty, since no design has any work yet.", Style {})
+    frame.put(1, entries_top, "The list is empty, since no design has any work yet.", plain)
   }
 
   for row, entry in list.entries[list.top..].first_items(listing.screenful) {
@@ -22,7 +22,7 @@ pub fn draw(list: Listing, width: Int) -> Frame {
     frame.put(1, entries_top + row, text, Style { reverse: is_selected })
   }
 
-  frame
+  frame.put_row(1, frame.rows - 1, hints.below_list())
 }
 
 // The first column has room for the longest design number.

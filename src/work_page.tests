@@ -1,8 +1,11 @@
 import /test/onlooker { has_all }
 import /test/player { Player }
 import /test/typist { set_needles, sew, solving }
-import ./level { Level }
+import ./bar { Bar }
+import ./game { Action }
 import ./help
+import ./level { Level }
+import ./puzzle { Puzzle }
 
 // The cloth
 
@@ -143,6 +146,30 @@ test "a bill of any length has the cost and the scores, and its items if they al
   expect line == " " + left.pad_end(room) + right
 }
 
+test "the scores are the player's best and the machine's, whichever is lower" {
+  var player = Player.new()
+  player.types(set_needles)
+  expect player.types("cc{sew}").contains("your best 19 · machine 15")
+
+  // Two needles can sew in one stitch what this machine took two for.
+  var setup = Bar.new(3)
+  setup.put(9, :red)
+  var game = Game.new(Puzzle { solution: machine.sew(setup, [:stitch(:right), :stitch(:right)]) })
+  expect scores(game) == "machine 2"
+  for action in [
+    Action.put_needle(:red),
+    :move_cursor(:right),
+    :put_needle(:red),
+    :start_sewing,
+    :move_bar(:right),
+  ] {
+    expect game.act(action) is none
+  }
+
+  expect scores(game) == "your best 1 · machine 2"
+  expect comparison(-1).contains("beat the machine by 1!") and comparison(1).contains("for 1 more")
+}
+
 // The status line
 
 test "the status and the keys that are offered suit the moment" {
@@ -173,6 +200,21 @@ test "a refusal is explained until the next key" {
   expect player.types("r\rkkkk").contains("The frame stops the bar")
   expect player.types("2").contains("no needle with that number")
   expect not player.types("j").contains("no needle with that number")
+}
+
+test "a cheaper route is said to beat the machine" {
+  expect comparison(-2) == "Finished, and you beat the machine by 2! Press n for another design."
+}
+
+test progress {
+  Faults { missing: 5, miscolored: 0, stray: 0 } => "Cloth  5 to sew"
+  Faults { missing: 0, miscolored: 1, stray: 0 } => "Cloth  0 to sew, 1 to sew over (!)"
+  Faults { missing: 2, miscolored: 0, stray: 1 } => "Cloth  2 to sew, 1 to undo (×)"
+}
+
+test "the count of faults fits on its line" {
+  line = progress(Faults { missing: 100, miscolored: 100, stray: 100 })
+  expect line == "Cloth  100 to sew, 100 to sew over (!), 100 to undo (×)"
 }
 
 test "the hints for sewing are whole at 79 by 24, and the help has x" {
