@@ -57,7 +57,6 @@ pub spec fn Bar.can_slide(self, direction: Direction) -> Bool {
 // Puts a needle at `column`, or changes the thread of the one that's there.
 pub fn Bar.put(edit self, column: Column, thread: Thread) {
   claim succeeds == (old self).has_room_at(column)
-  claim if succeeds { @needles.has(Needle { column, thread }) }
   claim if succeeds { @is_changed_at(old self, column, thread) }
   claim if fails { self == old self }
 

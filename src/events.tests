@@ -44,7 +44,7 @@ test "no keys break the screen, or win without sewing the design" (
   }
 }
 
-test "a key with Ctrl does nothing" {
+test "Ctrl-J isn't taken for j" {
   var player = Player.new()
   before = player.types("r\r")
   player.session.send_event(:key(:char('j'), :ctrl))

@@ -35,11 +35,7 @@ pub spec fn Game.settled_route(self) -> [Step] {
   @old_needles.route_for(@tape.kept(), @tape.machine.bar)
 }
 
-spec fn Game.is_finished(self) -> Bool {
-  every span: Span {
-    @tape.machine.sewn.get(span) == @puzzle.solution.sewn.get(span)
-  }
-}
+spec fn Game.is_finished(self) -> Bool { @puzzle.is_finished_on(@tape.machine) }
 
 // Whether the cloth is finished after `route`, with these needles.
 spec fn Game.is_finished_by(self, route: [Step]) -> Bool {

@@ -29,8 +29,7 @@ pub fn Puzzle.par(self) -> Int { @solution.cost() }
 pub type Verdict = unfinished(Faults) | finished(over_par: Int)
 
 pub fn Puzzle.judge(self, attempt: Machine) -> Verdict {
-  claim (result is :finished(_))
-    == every span: Span { attempt.sewn.get(span) == @solution.sewn.get(span) }
+  claim (result is :finished(_)) == @is_finished_on(attempt)
   claim if result is :finished(over_par) { over_par == attempt.cost() - @solution.cost() }
 
   // A player who hasn't finished is always told of something to mend.

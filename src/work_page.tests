@@ -215,6 +215,7 @@ test progress {
 test "the count of faults fits on its line" {
   line = progress(Faults { missing: 100, miscolored: 100, stray: 100 })
   expect line == "Cloth  100 to sew, 100 to sew over (!), 100 to undo (×)"
+  expect line.char_count() <= 77
 }
 
 test "the hints for sewing are whole at 79 by 24, and the help has x" {
