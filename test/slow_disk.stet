@@ -1,5 +1,6 @@
-// Plays the built program, PROGRAM, from a shell with job control, while strace slows its disk. A
-// simulated machine can't show this: there a slow sync stops every task, and Ctrl-Z stops nothing.
+// Plays the built program, PROGRAM, from a shell with job control, while its saves fail or strace
+// slows them. A simulated machine can't show this: there a slow sync stops every task, and Ctrl-Z
+// stops nothing.
 import exec
 import io
 import settings
